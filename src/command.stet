@@ -1,0 +1,24 @@
+// Reads the lines that players type.
+
+const max_name_size = 16
+pub const name_rule = "a name is 1 to {max_name_size} letters or digits"
+
+pub type Command = help | quit
+
+// A line that isn't a command, with advice for whoever typed it.
+pub data BadCommand { advice: Text }
+
+pub fn parse(line: Str) -> Command {
+  lowered = line.lower_ascii()
+  match lowered.words().list() {
+    ["help"] => :help
+    ["quit"] => :quit
+    else => fail BadCommand { advice: "that isn't a command. Try: help" }
+  }
+}
+
+// Other players see a name, so it can't hold anything that could pass for the server's own words.
+pub fn parse_name(word: Str) -> Text? {
+  is_plain = word.bytes.all(byte => byte.is_letter() or byte.is_digit())
+  if is_plain and 1 <= word.size <= max_name_size { word.lower_ascii() } else { none }
+}

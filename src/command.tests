@@ -1,0 +1,9 @@
+expect parse("  HELP ") == :help
+expect parse("help me") fails BadCommand { .. }
+
+expect parse_name("Ann2") == "ann2"
+expect parse_name("a".repeat(16)) is not none
+
+test "a name that could mislead other players is refused" {
+  expect parse_name(each("", "ann wins", "ann\r", "\u{1b}[2J", "änn", "abcdefghijklmnopq")) is none
+}

@@ -1,0 +1,71 @@
+// These tests run the real main on a simulated network and clock.
+import tasks
+import server/scenarios { checkpoint, close, send_sigterm, write_bytes }
+
+fn with_server(scenario: fn()) {
+  scenarios.run(main, settings: ["--listen", "127.0.0.1:8090"], scenario)
+}
+
+// Sends a line on the named connection, which stays open, and returns what arrives within a second.
+fn send(connection: Str, line: Str) -> Text {
+  write_bytes(connection, "{line}\n", 1s).bytes().utf8_lossy()
+}
+
+fn receive(connection: Str) -> Text { write_bytes(connection, "", 1s).bytes().utf8_lossy() }
+
+// Connects a player, on a connection of the same name.
+fn enter(name: Str) { expect send(name, name).contains("Welcome, {name}.") }
+
+test "a name is held until its player quits or hangs up" with scenarios {
+  with_server(() => {
+    enter("ann")
+    expect send("second", "ANN\r").ends_with("Sorry, that name is taken. What is your name?\n")
+
+    reply = write_bytes("ann", "quit\n", 1s)
+    expect reply.bytes() == "Goodbye.\n" and reply.is_closed()
+    expect send("second", "ann").starts_with("Welcome, ann.")
+
+    close("second")
+    enter("ann")
+  })
+}
+
+test "of several clients that ask for a name at once, one gets it" with scenarios {
+  with_server(() => {
+    replies = simulate(only: [], () => tasks.map_index(3, i => send("client{i}", "ann")))
+    expect replies.count(reply => reply.contains("Welcome, ann.")) == 1
+    expect replies.count(reply => reply.contains("that name is taken")) == 2
+  })
+}
+
+test "a bad first line closes the connection, but a player's typo doesn't" with scenarios {
+  with_server(() => {
+    reply = write_bytes("mailer", "EHLO there\nann\n", 1s)
+    expect reply.bytes().ends_with("Sorry, a name is 1 to 16 letters or digits. Goodbye.\n")
+    expect reply.is_closed()
+
+    enter("ann")
+    expect send("ann", "\nhlep") == "Sorry, that isn't a command. Try: help\n"
+    expect send("ann", "help").starts_with("Commands:\n")
+  })
+}
+
+test "a line over the limit closes the connection" with scenarios {
+  with_server(() => {
+    enter("ann")
+    expect send("ann", "help".pad_end(256)).starts_with("Commands:\n")
+    reply = write_bytes("ann", "{"help".pad_end(257)}\n", 1s)
+    expect reply.bytes() == "Sorry, that line is too long. Goodbye.\n" and reply.is_closed()
+  })
+}
+
+test "a shutdown tells the players, and doesn't wait for them" with scenarios {
+  with_server(() => {
+    enter("ann")
+    since = checkpoint()
+    send_sigterm()
+    expect since.exit_codes() == [0]
+    expect checkpoint().at - since.at < 1000
+    expect receive("ann") == "The server is shutting down. Goodbye.\n"
+  })
+}

@@ -1,0 +1,87 @@
+// Handles one connection: asks for a name, and then reads commands and sends what's in the outbox.
+import net
+import shared_state
+import tasks
+import server/listener
+import ./command
+import ./hall { SharedHall }
+import ./outboxes
+
+const max_line_size = 256
+
+pub const options: listener.Options = listener.Options {
+  shutdown_timeout: 4s,
+  limits: tasks.Limits { cpu: :per_slice(10s), memory: 4 << 20 },
+  read_timeout: 60s,
+  files_per_connection: 0,
+  memory_per_connection: 2 * outboxes.max_outbox_size,
+}
+
+// However a connection ends, its Guest is dropped, which frees the name.
+unique type Guest { name: Text } cleanup exit_hall(name)
+
+fn exit_hall(name: Str) {
+  shared_state.change(SharedHall, (state, _) => state.exit(name))
+}
+
+pub fn handle_connection(edit connection: listener.Connection) {
+  guest = admit(edit connection) else return
+  connection.idle_timeout = forever  // A player may wait a long time for the others.
+  loop {
+    outbox = shared_state.change(SharedHall, (state, _) => state.outboxes.collect(guest.name))
+    connection.send(outbox.text)
+    if outbox.is_last { return }
+
+    connection.mark_idle()
+    line = connection.read_line_or(
+      max_line_size,
+      outboxes.notify_for(guest.name),
+      () => shared_state.read(SharedHall, state => state.outboxes.has_output(guest.name)),
+    ) else continue
+    obey(guest.name, line.utf8_lossy())
+  }
+}
+
+// Asks until it gets a name that's free. A line that isn't a name at all ends the connection, since
+// the client may be speaking some other protocol.
+fn admit(edit connection: listener.Connection) -> Guest? {
+  connection.send("Giants Skimming Millstones\nWhat is your name?\n")
+  loop {
+    connection.mark_idle()
+    line = connection.read_line(max_line_size).utf8_lossy()
+    name = command.parse_name(line.trim()) else {
+      connection.send("Sorry, {command.name_rule}. Goodbye.\n")
+      return none
+    }
+
+    if shared_state.change(SharedHall, (state, tx) => state.enter(edit tx, name)) {
+      return Guest { name }
+    }
+
+    connection.send("Sorry, that name is taken. What is your name?\n")
+  }
+}
+
+fn obey(name: Str, line: Str) {
+  if line.is_blank() { return }
+  order = command.parse(line) catch e { return refuse(name, e.advice) }
+  shared_state.change(SharedHall, (state, tx) => state.obey(edit tx, name, order))
+}
+
+fn refuse(name: Str, reason: Str) {
+  shared_state.change(
+    SharedHall,
+    (state, tx) => state.outboxes.tell(edit tx, name, "Sorry, {reason}"),
+  )
+}
+
+// The listener calls this whenever a connection ends, unless handle_connection returned normally.
+pub fn send_goodbye(socket: net.Conn, reason: listener.EndReason) {
+  match reason {
+    :full => _ = Net.write(socket, "Sorry, the server is full. Goodbye.\n")
+    :too_long => _ = Net.write(socket, "Sorry, that line is too long. Goodbye.\n")
+    :idle => _ = Net.write(socket, "You were silent for too long. Goodbye.\n")
+    :draining => _ = Net.write(socket, "The server is shutting down. Goodbye.\n")
+    :stopped(_) | :closed | :aborted => {}
+  }
+}
