@@ -15,6 +15,9 @@ pub const middle = Cell { q: 0, r: 0 }
 
 // The hexagon's corners are land, so that no one island can touch two shores.
 pub fn Cell.is_at_sea(self) -> Bool {
+  claim never panics
+
+  if not (-radius <= @q <= radius and -radius <= @r <= radius) { return false }
   is_toward_corner = @q == 0 or @r == 0 or @q + @r == 0
   distance(self, middle) <= if is_toward_corner { radius - 1 } else { radius }
 }
@@ -64,8 +67,14 @@ pub fn Cell.hop(self, heading: Heading, length: Size, lean: Side) -> Cell {
   @walk(turn(heading, lean, 1), length - length / 2).walk(turn(heading, lean, -1), length / 2)
 }
 
+// Whether two cells share an edge.
+pub spec fn are_neighbors(a: Cell, b: Cell) -> Bool {
+  (q, r) = (a.q - b.q, a.r - b.r)
+  q.abs() + r.abs() + (q + r).abs() == 2
+}
+
 pub fn Cell.neighbors(self) -> List<Cell> {
-  claim every other: Cell { result.has(other) == (distance(self, other) == 1) }
+  claim every other: Cell { result.has(other) == are_neighbors(self, other) }
 
   [@walk(1, 1), @walk(3, 1), @walk(5, 1), @walk(7, 1), @walk(9, 1), @walk(11, 1)]
 }
@@ -98,6 +107,11 @@ pub fn Shore.beach(self, spot: Spot) -> Cell {
 
 // Whether a cell is at sea, and next to this shore's beach.
 pub fn Shore.touches(self, cell: Cell) -> Bool {
+  claim never panics
+  claim result
+    == (cell.is_at_sea() and any spot in 1..=radius { are_neighbors(@beach(spot), cell) })
+
+  if not cell.is_at_sea() { return false }
   outward = match self {
     :north => -cell.r
     :north_east => cell.q
@@ -107,5 +121,5 @@ pub fn Shore.touches(self, cell: Cell) -> Bool {
     :north_west => -cell.q - cell.r
   }
 
-  cell.is_at_sea() and outward == radius
+  outward == radius
 }

@@ -1,0 +1,41 @@
+import random
+
+fn islands(places: [(Int, Int)]) -> List<Cell> { places.map(((q, r)) => Cell { q, r }) }
+
+// Three islands around the headland between the north and north-east shores.
+fn around_headland() -> List<Cell> { islands([(4, -5), (4, -4), (5, -4)]) }
+
+fn north_to_south() -> List<Cell> { List.filled_by(11, i => Cell { q: 2 - i / 2, r: i - 5 }) }
+
+test "a chain of islands joins the two shores at its ends, and no others" {
+  expect find_route(around_headland(), :north, :north_east) == around_headland()
+  expect find_route(around_headland(), :north, :south_east) is none
+  expect find_route(north_to_south().reversed(), :north, :south) == north_to_south()
+  expect find_route([], :north, :south) is none
+}
+
+test "a gap anywhere breaks a causeway" {
+  var stones = north_to_south()
+  _ = stones.remove(each(0..11))
+  expect find_route(stones, :north, :south) is none
+}
+
+// A slow model, which spreads out from the beach itself and counts the islands that it crosses.
+fn islands_between(stones: [Cell], from: Shore, to: Shore) -> Int? {
+  spots: List<grid.Spot> = [1, 2, 3, 4, 5]
+  var edge = spots.map(spot => from.beach(spot))
+  for count in 1..=stones.size {
+    edge = stones.filter(stone => edge.any(cell => grid.distance(cell, stone) <= 1))
+    if edge.any(cell => spots.any(spot => grid.distance(cell, to.beach(spot)) == 1)) {
+      return count
+    }
+  }
+
+  none
+}
+
+test "a route is as short as the slow model's" (seed: Int, from: Shore, to: Shore) {
+  var rng = random.new(seed)
+  stones = rng.sample(grid.sea_cells(), 45)
+  expect find_route(stones, from, to)?.size == islands_between(stones, from, to)
+}
