@@ -4,6 +4,70 @@ import ./grid { Cell, Shore }
 // `route` is a shortest chain of islands between the two shores.
 pub data Causeway { from: Shore, to: Shore, route: List<Cell> }
 
+// Shores that are further apart are worth more.
+pub fn Causeway.points(self) -> Int {
+  match (Int(@from) - Int(@to)).abs() {
+    3 => 7
+    2 | 4 => 5
+    else => 3
+  }
+}
+
+// The causeways that a new stone completes, with each pair of shores named once, in clockwise
+// order.
+pub fn completed_by(stones: [Cell], sunk: Cell) -> List<Causeway> {
+  claim every found in result {
+    Int(found.from) < Int(found.to)
+      and joins(stones + [sunk], found.from, found.to, found.route)
+      and are_apart(stones, found.from, found.to)
+  }
+
+  claim every from: Shore {
+    every to: Shore {
+      if Int(from) < Int(to) and is_newly_joined(stones, sunk, from, to) { names(result, from, to) }
+    }
+  }
+
+  var after = copy stones, causeways = List<Causeway>()
+  after.push(sunk)
+  for at, (from, to) in shore_pairs {
+    invariant every found in causeways {
+      Int(found.from) < Int(found.to)
+        and joins(stones + [sunk], found.from, found.to, found.route)
+        and are_apart(stones, found.from, found.to)
+    }
+
+    invariant every pair in shore_pairs[..at] {
+      if is_newly_joined(stones, sunk, pair.0, pair.1) { names(causeways, pair.0, pair.1) }
+    }
+
+    route = find_route(after, from, to) else continue
+    if find_route(stones, from, to) is none { causeways.push(Causeway { from, to, route }) }
+  }
+
+  causeways
+}
+
+const shore_pairs: List<(Shore, Shore)> =
+  Shore.all.flat_map(from => Shore.all[Int(from) + 1..].map(to => (from, to)))
+
+pub spec fn names(causeways: [Causeway], from: Shore, to: Shore) -> Bool {
+  any found in causeways { found.from == from and found.to == to }
+}
+
+pub spec fn is_newly_joined(stones: [Cell], sunk: Cell, from: Shore, to: Shore) -> Bool {
+  are_apart(stones, from, to) and not are_apart(stones + [sunk], from, to)
+}
+
+pub spec fn are_apart(stones: [Cell], from: Shore, to: Shore) -> Bool {
+  every route: List<Cell> { not joins(stones, from, to, route) }
+}
+
+// Stones never leave the sea, so two shores that have scored can't come apart and score again.
+pub proof fn shores_stay_joined(stones: [Cell], later: [Cell], from: Shore, to: Shore) {
+  claim if are_apart(stones + later, from, to) { are_apart(stones, from, to) }
+}
+
 // Whether `route` is a walk from one shore to the other that steps only on islands, with no gap.
 pub spec fn joins(stones: [Cell], from: Shore, to: Shore, route: [Cell]) -> Bool {
   leads_from(stones, from, route) and to.touches(route[route.size - 1])
@@ -19,9 +83,7 @@ spec fn leads_from(stones: [Cell], shore: Shore, route: [Cell]) -> Bool {
 // Searches breadth first, so the route is as short as any.
 pub fn find_route(stones: [Cell], from: Shore, to: Shore) -> List<Cell>? {
   claim if result is some(route) { joins(stones, from, to, route) }
-  claim if result is none {
-    every route: List<Cell> { not joins(stones, from, to, route) }
-  }
+  claim if result is none { are_apart(stones, from, to) }
 
   var reached = stones.filter(stone => from.touches(stone))
   var routes: List<List<Cell>> = reached.map(stone => [stone])  // one for each reached island

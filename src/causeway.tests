@@ -39,3 +39,24 @@ test "a route is as short as the slow model's" (seed: Int, from: Shore, to: Shor
   stones = rng.sample(grid.sea_cells(), 45)
   expect find_route(stones, from, to)?.size == islands_between(stones, from, to)
 }
+
+fn scored(stones: [Cell], sunk: Cell) -> List<(Shore, Shore, Int)> {
+  completed_by(stones, sunk).map(found => (found.from, found.to, found.points()))
+}
+
+test "the stone that closes the gap scores, and a stone on top of it doesn't" {
+  var stones = north_to_south()
+  gap = stones.remove(each(0..11))
+  expect scored(stones, gap) == [(:north, :south, 7)]
+  expect scored(north_to_south(), gap) == []
+}
+
+test "a stone that joins a third shore scores for each new pair" {
+  stones = north_to_south() + islands([(3, -4), (4, -4)])
+  expect scored(stones, Cell { q: 5, r: -4 })
+    == [(:north, :north_east, 3), (:north_east, :south, 5)]
+}
+
+test "the north and north-west shores are next to each other too" {
+  expect scored(islands([(1, -5), (0, -4)]), Cell { q: -1, r: -4 }) == [(:north, :north_west, 3)]
+}
