@@ -1,8 +1,9 @@
 // One game, from the first roll to the final scores. In each round the giants take turns to draft
 // three dice from a common roll, and then each throws a stone with them.
 import random { Rng }
-import ./flight { Die }
+import ./flight { Die, Throw }
 import ./grid { Shore }
+import ./outcome { Outcome }
 import ./sea { Sea }
 
 pub const min_giants = 2
@@ -13,13 +14,16 @@ pub data Giant { name: Text, shore: Shore, hand: List<Die> = [], score: Int = 0 
 
 pub type Phase = drafting | throwing | over
 
-pub type IllegalMove = not_your_turn | draft_is_over | not_in_roll
+pub type IllegalMove = not_your_turn | draft_is_over | not_in_roll | still_drafting | not_your_dice
 
 pub type Game {
   pub readonly sea: Sea,
   pub readonly giants: List<Giant>,  // in this round's order of play
   pub readonly roll: List<Die>,      // the dice that nobody has taken
   pub readonly phase: Phase = :drafting,
+  pub readonly round: Int = 1,
+  pub readonly last_round: Int,
+  leader: Shore,  // where this round's first pick was made from
   rng: Rng,
 }
   // No two giants share a shore.
@@ -33,6 +37,14 @@ fn shores_for(giant_count: Int) -> List<Shore> {
     4 => [:north_east, :south_east, :south_west, :north_west]
     else => [:north, :north_east, :south_east, :south_west, :north_west]
   }
+}
+
+// Every giant leads equally often, and about the same number of stones are thrown in any game.
+table rounds_for(giant_count: Int) -> Int {
+  2    => 12
+  3    => 9
+  4    => 8
+  else => 5
 }
 
 // There's one spare die, so that even the last pick is a choice.
@@ -50,7 +62,7 @@ pub fn Game.new(names: [Text], seed: u64) -> Game {
   giants = List.filled_by(names.size, seat => Giant { name: names[seat], shore: shores[seat] })
   sea = Sea(edit rng)
   roll = roll_dice(names.size, edit rng)
-  Game { sea, giants, roll, rng }
+  Game { sea, giants, roll, last_round: rounds_for(names.size), leader: shores[0], rng }
 }
 
 fn Game.seat_to_move(self) -> Size? {
@@ -94,9 +106,76 @@ pub fn Game.draft(edit self, name: Str, die: Die) {
   @advance()
 }
 
+// What a throw would do on the sea as it is now. It may be of any dice, and out of turn.
+pub fn Game.preview(self, name: Str, throw: Throw) -> Outcome {
+  Outcome(@sea, @giant(name).shore, throw)
+}
+
+pub fn Game.giant(self, name: Str) -> read Giant {
+  @giants.first_where(giant => giant.name == name) else panic("that giant isn't in this game")
+}
+
+pub fn Game.throw_stone(edit self, name: Str, throw: Throw) -> Outcome {
+  claim succeeds
+    == (old @phase is :throwing
+      and (old self).mover() is some(mover)
+      and mover.name == name
+      and mover.hand.sorted() == throw.dice().sorted())
+  claim if fails { identical(self, old self) }
+
+  // The throw is its preview, and it adds just its own stone to the sea.
+  claim if succeeds { result == (old self).preview(name, throw) }
+  claim if succeeds {
+    @sea.stones
+      == if result.resting_place() is some(cell) {
+        old @sea.stones + [cell]
+      } else {
+        old @sea.stones
+      }
+  }
+
+  seat = @seat_for_move(name)
+  if @phase is not :throwing { fail IllegalMove.still_drafting }
+  if @giants[seat].hand.sorted() != throw.dice().sorted() { fail IllegalMove.not_your_dice }
+
+  thrown = @preview(name, throw)
+  @giants[seat].hand.clear()
+  @giants[seat].score += thrown.points()
+  if thrown.resting_place() is some(cell) { @sea.stones.push(cell) }
+  @sea.drift_buoys(thrown.rung_buoys(), edit @rng)
+  @advance()
+  thrown
+}
+
+// The giant's dice and score go with them, and their islands stay.
+pub fn Game.withdraw(edit self, name: Str) {
+  claim @sea == old @sea
+
+  @giants.retain(giant => giant.name != name)
+  @advance()
+}
+
+// The giants with the highest score.
+pub fn Game.winners(self) -> List<Giant> {
+  @giants.filter(giant => @giants.all(other => other.score <= giant.score))
+}
+
 // Moves on to the next phase, if everyone has finished this one.
 fn Game.advance(edit self) {
-  if @phase is :drafting and @giants.all(giant => giant.hand.size == hand_size) {
+  if @giants.size < min_giants {
+    @phase = :over
+  } else if @phase is :drafting and @giants.all(giant => giant.hand.size == hand_size) {
     @phase = :throwing
+  } else if @phase is :throwing and @giants.all(giant => giant.hand.is_empty()) {
+    if @round == @last_round { @phase = :over } else { @begin_next_round() }
   }
+}
+
+fn Game.begin_next_round(edit self) {
+  // If the leader has left, the next giant is already at the front.
+  if @giants[0].shore == @leader { @giants.push(@giants.remove(0)) }
+  @leader = @giants[0].shore
+  @round += 1
+  @roll = roll_dice(@giants.size, edit @rng)
+  @phase = :drafting
 }

@@ -1,3 +1,5 @@
+import ./grid
+
 const everyone: List<Text> = ["ann", "bob", "cy", "di", "ed"]
 
 fn Game.mover_name(self) -> Text { @mover()?.name else panic("the game is over") }
@@ -27,4 +29,81 @@ test "a die can't be taken out of turn, or once it has gone" {
   expect game.draft("bob", 1) fails :not_your_turn
   game.draft("ann", 1)
   expect game.draft("bob", 1) fails :not_in_roll
+}
+
+// A throw of the mover's own dice.
+fn Game.any_throw(self, edit rng: Rng) -> Throw {
+  var dice = copy @giant(@mover_name()).hand
+  rng.shuffle(edit dice)
+  Throw { strength: dice[0], angle: dice[1], spin: dice[2], spot: rng.between(1, 5) }
+}
+
+fn Game.make_any_move(edit self, edit rng: Rng) {
+  if @phase is :drafting {
+    @draft(@mover_name(), @roll[rng.below(@roll.size)])
+  } else {
+    _ = @throw_stone(@mover_name(), @any_throw(edit rng))
+  }
+}
+
+test "a giant throws once, in turn, with the dice that they drafted" {
+  var game = Game { ..Game(everyone[..2], 1), roll: [1, 1, 2, 2, 2, 2, 6] }
+  throw = Throw { strength: 2, angle: 1, spin: 2, spot: 3 }
+  expect game.throw_stone("ann", throw) fails :still_drafting
+
+  _ = game.finish_draft()
+  expect game.throw_stone("bob", throw) fails :not_your_turn
+  expect game.throw_stone("ann", Throw { ..throw, spin: each(1, 6) }) fails :not_your_dice
+  previewed = game.preview("ann", throw)
+  expect game.throw_stone("ann", throw) == previewed
+  expect game.throw_stone("ann", throw) fails :not_your_turn
+}
+
+test "in a whole game, all lead equally often and score what their previews showed" (seed: u64) {
+  names = copy everyone[..2 + Int(seed % 4)]
+  var game = Game(names, seed), rng = random.new(seed)
+  var leads = Map<Text, Int>(), scores = Map<Text, Int>()
+  while game.phase is not :over {
+    leads.increment(game.finish_draft()[0])
+    for _ in names {
+      (name, throw) = (game.mover_name(), game.any_throw(edit rng))
+      scores.get_or_insert(name, 0) += game.preview(name, throw).points()
+      _ = game.throw_stone(name, throw)
+      expect grid.sea_cells().count(cell => game.sea.surface(cell) is :buoy) == 6
+    }
+  }
+
+  for giant in game.giants {
+    expect leads.get(giant.name) == game.last_round / names.size
+    expect scores.get(giant.name) == giant.score
+  }
+}
+
+test "a game reaches its end, whoever leaves and whenever" (seed: u64) {
+  var game = Game(everyone, seed), rng = random.new(seed)
+  while game.phase is not :over {
+    if rng.below(30) == 0 {
+      game.withdraw(game.giants[rng.below(game.giants.size)].name)
+    } else {
+      game.make_any_move(edit rng)
+    }
+  }
+
+  expect game.giants.size == 1 or game.round == 5
+  expect not game.winners().is_empty()
+}
+
+test "when the leader leaves, the next giant still leads the next round" {
+  var game = Game(everyone[..3], 1), rng = random.new(1)
+  _ = game.finish_draft()
+  game.withdraw("ann")
+  while game.round == 1 { game.make_any_move(edit rng) }
+  expect game.mover_name() == "bob"
+}
+
+test "giants who tie for the highest score all win" {
+  var game = Game(everyone[..3], 1)
+  game.giants[0].score = 4
+  game.giants[2].score = 4
+  expect game.winners().map(giant => giant.name) == ["ann", "cy"]
 }
