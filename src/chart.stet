@@ -1,0 +1,61 @@
+// Draws the sea in plain text.
+import ./flight { Hop }
+import ./grid { Cell, Shore, radius }
+import ./sea { Sea }
+
+pub const legend = ". water  * buoy  # island  #2 pile of two  ^ land  @ giant  1-5 your spots"
+
+const row_letters = "ABCDEFGHIJK"
+const coast = radius + 1  // how far the beaches are from the middle
+const cell_width = 4
+
+// A sea cell's name is its row's letter, and its place in that row from the west.
+pub fn cell_name(cell: Cell) -> Text {
+  place = grid.sea_row(cell.r).find(cell) else panic("only the sea's cells have names")
+  "{row_label(cell.r)}{place + 1}"
+}
+
+fn row_label(r: Int) -> Text {
+  if r.abs() <= radius { "{Char(row_letters[r + radius])}" } else { "" }
+}
+
+pub data Chart {
+  sea: read Sea,
+  viewer: Shore,  // the shore whose spots are numbered
+  giants: List<Shore>,
+  hops: List<Hop> = [],  // a stone's path, to draw over the sea
+}
+
+pub fn Chart.draw(self) -> Text {
+  List.filled_by(2 * coast + 1, index => @draw_row(index - coast)).join("\n")
+}
+
+fn Chart.draw_row(self, r: Int) -> Text {
+  var line = row_label(r).pad_end(2 + r.abs() * cell_width / 2)
+  for q in -coast..=coast {
+    cell = Cell { q, r }
+    if grid.distance(cell, grid.middle) <= coast { line.add(@symbol(cell).pad_end(cell_width)) }
+  }
+
+  line.trim_end()
+}
+
+fn Chart.symbol(self, cell: Cell) -> Text {
+  if @hops.find_last_where(hop => hop.cell == cell) is some(index) { return "({index + 1})" }
+  match @sea.surface(cell) {
+    :water => " ."
+    :buoy => " *"
+    :island(1) => " #"
+    :island(height) => " #{height}"
+    :land => @land_symbol(cell)
+  }
+}
+
+fn Chart.land_symbol(self, cell: Cell) -> Text {
+  for spot in 1..=radius {
+    if @viewer.beach(spot) == cell { return " {spot}" }
+  }
+
+  middle_spot = (radius + 1) / 2
+  if @giants.any(shore => shore.beach(middle_spot) == cell) { " @" } else { " ^" }
+}

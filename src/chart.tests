@@ -1,0 +1,27 @@
+expect cell_name(Cell { q: 1, r: -5 }) == "A1"
+expect cell_name(grid.middle) == "F5"
+expect Set.of(grid.sea_cells().map(cell_name)).size == 85
+
+test "a chart shows the sea, the giants and a stone's path" {
+  sea = Sea {
+    stones: [grid.middle, grid.middle, Cell { q: 1, r: -5 }],
+    buoys: [Cell { q: -4, r: 0 }],
+  }
+
+  hops = flight.plot(sea, :south, flight.Throw { strength: 4, angle: 3, spin: 5, spot: 3 })
+  expect Chart { sea, viewer: :south, giants: [:north, :south], hops }.draw() == """
+                   ^   ^   ^   @   ^   ^   ^
+    A            ^   ^   #   .   .   .   ^   ^
+    B          ^   .   .   .   .   .   .   .   ^
+    C        ^   .   .   .   .   .   .   .   .   ^
+    D      ^   .   .   .   .   .   .   .   .   .   ^
+    E    ^   .   .   .   .   .   .   .   .   .   .   ^
+    F  ^   ^   *   .   .   .   #2 (2) (3)  .   .   ^   ^
+    G    ^   .   .   .   .   .   .   .   .   .   .   ^
+    H      ^   .   .   .   .  (1)  .   .   .   .   ^
+    I        ^   .   .   .   .   .   .   .   .   ^
+    J          ^   .   .   .   .   .   .   .   ^
+    K            ^   ^   .   .   .   .   ^   ^
+                   ^   1   2   3   4   5   ^
+    """
+}
