@@ -1,9 +1,10 @@
 // Reads the lines that players type.
 
+const default_table = "fjord"
 const max_name_size = 16
 pub const name_rule = "a name is 1 to {max_name_size} letters or digits"
 
-pub type Command = help | quit
+pub type Command = tables | join(table_name: Text) | leave | help | quit
 
 // A line that isn't a command, with advice for whoever typed it.
 pub data BadCommand { advice: Text }
@@ -11,6 +12,10 @@ pub data BadCommand { advice: Text }
 pub fn parse(line: Str) -> Command {
   lowered = line.lower_ascii()
   match lowered.words().list() {
+    ["tables"] => :tables
+    ["join"] => :join(default_table)
+    ["join", word] => :join(parse_name(word) else fail BadCommand { advice: "{name_rule}." })
+    ["leave"] => :leave
     ["help"] => :help
     ["quit"] => :quit
     else => fail BadCommand { advice: "that isn't a command. Try: help" }

@@ -7,3 +7,7 @@ expect parse_name("a".repeat(16)) is not none
 test "a name that could mislead other players is refused" {
   expect parse_name(each("", "ann wins", "ann\r", "\u{1b}[2J", "änn", "abcdefghijklmnopq")) is none
 }
+
+expect parse("join") == :join("fjord")
+expect parse("join Cove") == :join("cove")
+expect parse("join c*ve") fails BadCommand { .. }

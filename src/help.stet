@@ -2,6 +2,9 @@
 
 pub const commands = """
   Commands:
-    help    show this list
-    quit    hang up
+    tables              list the tables that have room
+    join [TABLE]        sit at a table, which is made if it's new
+    leave               leave your table
+    help                show this list
+    quit                hang up
   """

@@ -69,3 +69,38 @@ test "a shutdown tells the players, and doesn't wait for them" with scenarios {
     expect receive("ann") == "The server is shutting down. Goodbye.\n"
   })
 }
+
+// Seats the players at the default table, and discards what they've been told.
+fn seat(names: [Str]) {
+  for name in names {
+    enter(name)
+    expect send(name, "join").starts_with("{name} sits down.")
+  }
+
+  for name in names { _ = receive(name) }
+}
+
+test "players hear who comes to and goes from their own table" with scenarios {
+  with_server(() => {
+    seat(["ann", "bob"])
+    enter("cy")
+    expect send("cy", "leave") == "Sorry, you aren't at a table. Try: join\n"
+    _ = send("cy", "join cove")
+    expect send("cy", "join") == "Sorry, you're already at a table. Try: leave\n"
+    expect send("cy", "tables") == "At cove: cy.\nAt fjord: ann, bob.\n"
+
+    close("bob")
+    expect receive("ann") == "bob leaves the table.\n"
+    expect send("cy", "leave\ntables") == "cy leaves the table.\nAt fjord: ann.\n"
+  })
+}
+
+test "when several players go for the fifth seat at once, one gets it" with scenarios {
+  with_server(() => {
+    seat(["ann", "bob", "cy", "di"])
+    for i in 0..3 { enter("late{i}") }
+    replies = simulate(only: [], () => tasks.map_index(3, i => send("late{i}", "join")))
+    expect replies.count(reply => reply.contains("sits down")) == 1
+    expect replies.count(reply => reply.starts_with("Sorry, that table is full.")) == 2
+  })
+}

@@ -17,11 +17,11 @@ pub const options: listener.Options = listener.Options {
   memory_per_connection: 2 * outboxes.max_outbox_size,
 }
 
-// However a connection ends, its Guest is dropped, which frees the name.
+// However a connection ends, its Guest is dropped, which frees the name and the seat.
 unique type Guest { name: Text } cleanup exit_hall(name)
 
 fn exit_hall(name: Str) {
-  shared_state.change(SharedHall, (state, _) => state.exit(name))
+  shared_state.change(SharedHall, (state, tx) => state.exit(edit tx, name))
 }
 
 pub fn handle_connection(edit connection: listener.Connection) {
@@ -65,7 +65,9 @@ fn admit(edit connection: listener.Connection) -> Guest? {
 fn obey(name: Str, line: Str) {
   if line.is_blank() { return }
   order = command.parse(line) catch e { return refuse(name, e.advice) }
-  shared_state.change(SharedHall, (state, tx) => state.obey(edit tx, name, order))
+  shared_state.change(SharedHall, (state, tx) => state.obey(edit tx, name, order)) catch e {
+    refuse(name, e.reason)
+  }
 }
 
 fn refuse(name: Str, reason: Str) {
