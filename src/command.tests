@@ -11,3 +11,10 @@ test "a name that could mislead other players is refused" {
 expect parse("join") == :join("fjord")
 expect parse("join Cove") == :join("cove")
 expect parse("join c*ve") fails BadCommand { .. }
+
+expect parse("take 6") == :draft(6)
+
+test "a die is a number from 1 to 6" {
+  word = each("", "0", "7", "-1", "six", "1 2", "99999999999999999999999")
+  expect parse("take {word}") fails BadCommand { .. }
+}

@@ -14,7 +14,13 @@ pub data Giant { name: Text, shore: Shore, hand: List<Die> = [], score: Int = 0 
 
 pub type Phase = drafting | throwing | over
 
-pub type IllegalMove = not_your_turn | draft_is_over | not_in_roll | still_drafting | not_your_dice
+pub table IllegalMove | reason: Str {
+  not_your_turn       | "it isn't your turn."
+  draft_is_over       | "the draft is over, and it's time to throw."
+  not_in_roll         | "that die isn't in the roll."
+  still_drafting      | "nobody throws until everyone has three dice."
+  not_your_dice       | "you have to throw the three dice that you hold, in any order."
+}
 
 pub type Game {
   pub readonly sea: Sea,

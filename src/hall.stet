@@ -1,28 +1,36 @@
 // The state that all connections share: who is here, and the tables where they play. A change runs
 // on a draft, so if it fails or panics, the hall stays as it was and nobody is told anything.
+import random { Rng }
 import shared_state { SharedState, Table, Tx, Visitor }
 import ./command { Command }
-import ./game { max_giants }
+import ./flight { Die }
+import ./game { Game, max_giants, min_giants }
 import ./help
 import ./outboxes { Outboxes }
+import ./report
 
 const max_tables_listed = 50
 
 pub shared port SharedHall = SharedState<Hall>
 
-// The players at one table, in the order that they sat down.
-data Party { players: List<Text> = [] }
+// The players at one table, in the order that they sat down. While they have a game, they are its
+// giants.
+data Party { players: List<Text> = [], game: Game? = none }
 
 pub type Hall {
   pub outboxes: Outboxes = Outboxes(),
   parties: Table<Text, Party> = Table(),  // by the table's name. An empty table is removed.
   table_of: Table<Text, Text> = Table(),  // the name of each seated player's table
+  seeds: Rng,                             // gives each game its own dice
 }
 
-pub table Refusal | reason: Str {
-  already_seated  | "you're already at a table. Try: leave"
-  not_seated      | "you aren't at a table. Try: join"
-  table_is_full   | "that table is full. Try: join TABLE, with another name"
+pub table Refusal  | reason: Str {
+  already_seated   | "you're already at a table. Try: leave"
+  not_seated       | "you aren't at a table. Try: join"
+  table_is_full    | "that table is full. Try: join TABLE, with another name"
+  game_in_progress | "a game is under way at that table."
+  too_few_players  | "a game needs at least two giants."
+  no_game          | "the game hasn't begun. Try: start"
 }
 
 fn Hall.visit_tables(edit self, edit visitor: Visitor) {
@@ -31,7 +39,9 @@ fn Hall.visit_tables(edit self, edit visitor: Visitor) {
   @table_of.visit(edit visitor)
 }
 
-pub fn new() -> SharedState<Hall> { shared_state.new(Hall {}, Hall.visit_tables) }
+pub fn new(seed: u64) -> SharedState<Hall> {
+  shared_state.new(Hall { seeds: random.new(seed) }, Hall.visit_tables)
+}
 
 // Returns false if the name is taken.
 pub fn Hall.enter(edit self, edit tx: Tx, name: Str) -> Bool {
@@ -50,12 +60,16 @@ pub fn Hall.obey(edit self, edit tx: Tx, name: Str, order: Command) {
     :tables => @outboxes.tell(edit tx, name, @list_tables())
     :join(table_name) => @join(edit tx, name, table_name)
     :leave => @leave(edit tx, name)
+    :start => @start(edit tx, name)
+    :look => @look(edit tx, name)
+    :draft(die) => @draft(edit tx, name, die)
     :help => @outboxes.tell(edit tx, name, help.commands)
     :quit => @outboxes.say_goodbye(edit tx, name)
   }
 }
 
 fn Party.refusal_to_join(self) -> Refusal? {
+  if @game is not none { return :game_in_progress }
   if @players.size >= max_giants { :table_is_full } else { none }
 }
 
@@ -84,8 +98,14 @@ fn Hall.join(edit self, edit tx: Tx, name: Str, table_name: Str) {
   if party.refusal_to_join() is some(refusal) { fail refusal }
 
   party.players.push(name)
+  hint = if party.players.size < min_giants {
+    "Waiting for more."
+  } else {
+    "When all are here: start"
+  }
+
   @table_of.put(name, table_name)
-  @tell_table(edit tx, table_name, "{name} sits down. {@describe_table(table_name)}")
+  @tell_table(edit tx, table_name, "{name} sits down. {@describe_table(table_name)} {hint}")
 }
 
 fn Hall.leave(edit self, edit tx: Tx, name: Str) {
@@ -99,5 +119,53 @@ fn Hall.unseat(edit self, edit tx: Tx, name: Str) {
   @table_of.remove(name)
   edit party = @parties.at_to_edit(table_name)
   party.players.retain(player => player != name)
-  if party.players.is_empty() { @parties.remove(table_name) }
+  if party.players.is_empty() { return @parties.remove(table_name) }
+
+  edit current = party.game else return
+  current.withdraw(name)
+  @announce_turn(edit tx, table_name)
+}
+
+fn Hall.table_name(self, player: Str) -> Text { @table_of.get(player) else fail Refusal.not_seated }
+
+fn Hall.game_at(self, table_name: Str) -> read Game {
+  @parties.at(table_name).game else fail Refusal.no_game
+}
+
+fn Hall.game_to_edit(edit self, table_name: Str) -> edit Game fails Refusal {
+  @parties.at_to_edit(table_name).game else fail Refusal.no_game
+}
+
+fn Hall.start(edit self, edit tx: Tx, name: Str) {
+  table_name = @table_name(name)
+  edit party = @parties.at_to_edit(table_name)
+  if party.game is not none { fail Refusal.game_in_progress }
+  if party.players.size < min_giants { fail Refusal.too_few_players }
+
+  party.game = Game(party.players, @seeds.next())
+  @tell_table(edit tx, table_name, "{name} starts the game.")
+  @announce_turn(edit tx, table_name)
+}
+
+fn Hall.look(edit self, edit tx: Tx, name: Str) {
+  current = @game_at(@table_name(name))
+  @outboxes.tell(edit tx, name, report.overview(current, name))
+}
+
+fn Hall.draft(edit self, edit tx: Tx, name: Str, die: Die) {
+  table_name = @table_name(name)
+  @game_to_edit(table_name).draft(name, die)
+  @tell_table(edit tx, table_name, "{name} takes a {die}.")
+  @announce_turn(edit tx, table_name)
+}
+
+// Follows every change to a game. It tells the players what comes next, and clears a finished game.
+fn Hall.announce_turn(edit self, edit tx: Tx, table_name: Str) {
+  edit party = @parties.at_to_edit(table_name)
+  current = party.game else panic("only a table with a game has turns")
+  for player in party.players {
+    @outboxes.tell(edit tx, player, report.next_turn(current, player))
+  }
+
+  if current.phase is :over { party.game = none }
 }

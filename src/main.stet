@@ -8,12 +8,13 @@ import ./talk
 
 data Options is cli.Cli {
   listen: net.Address,  // where players connect
+  seed: u64?,           // makes the seas and the dice the same on each run
 }
 
 // The exit code is 2 for a bad option, and 1 for any other failure.
 fn main() {
-  Options { listen: address } = cli.read<Options>("millstones")
-  with SharedHall = hall.new() {
+  Options { listen: address, seed } = cli.read<Options>("millstones")
+  with SharedHall = hall.new(seed else Random.bytes(8).load_le64(0)) {
     has_listened = listener.serve(
       address.host,
       address.port,

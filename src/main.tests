@@ -3,7 +3,7 @@ import tasks
 import server/scenarios { checkpoint, close, send_sigterm, write_bytes }
 
 fn with_server(scenario: fn()) {
-  scenarios.run(main, settings: ["--listen", "127.0.0.1:8090"], scenario)
+  scenarios.run(main, settings: ["--listen", "127.0.0.1:8090", "--seed", "1"], scenario)
 }
 
 // Sends a line on the named connection, which stays open, and returns what arrives within a second.
@@ -102,5 +102,59 @@ test "when several players go for the fifth seat at once, one gets it" with scen
     replies = simulate(only: [], () => tasks.map_index(3, i => send("late{i}", "join")))
     expect replies.count(reply => reply.contains("sits down")) == 1
     expect replies.count(reply => reply.starts_with("Sorry, that table is full.")) == 2
+  })
+}
+
+// Starts a game, and returns what its first player is told.
+fn start_game(names: [Str]) -> Text {
+  seat(names)
+  opening = send(names[0], "start")
+  for name in names[1..] {
+    expect receive(name).ends_with("{names[0]} to take a die.\n")
+  }
+
+  opening
+}
+
+// The dice that follow a label such as "The roll: ".
+fn dice_after(label: Str, text: Str) -> Text {
+  rest = text.cut_text(label).1 else panic("the label is missing")
+  rest.cut('.').0
+}
+
+test "a game needs two players, and then its table is closed" with scenarios {
+  with_server(() => {
+    seat(["cy"])
+    expect send("cy", "start") == "Sorry, a game needs at least two giants.\n"
+    expect send("cy", "take 1") == "Sorry, the game hasn't begun. Try: start\n"
+    _ = send("cy", "leave")
+
+    expect start_game(["ann", "bob"]).ends_with(send("ann", "look"))
+    expect send("bob", "start") == "Sorry, a game is under way at that table.\n"
+    expect send("cy", "join fjord") == "Sorry, a game is under way at that table.\n"
+    expect send("cy", "tables").starts_with("Nobody is waiting")
+  })
+}
+
+test "everyone sees a die taken, and nobody takes one out of turn" with scenarios {
+  with_server(() => {
+    roll = dice_after("The roll: ", start_game(["ann", "bob"]))
+    (die, rest) = (roll[..1], roll[2..])
+    expect send("bob", "take {die}") == "Sorry, it isn't your turn.\n"
+
+    news = "ann takes a {die}.\nThe roll: {rest}."
+    expect send("ann", "take {die}") == "{news} Waiting for bob to take a die.\n"
+    expect receive("bob") == "{news} Your turn: take DIE\n"
+  })
+}
+
+test "the turn passes on when its player hangs up, and the last giant wins" with scenarios {
+  with_server(() => {
+    _ = start_game(["ann", "bob", "cy"])
+    close("ann")
+    expect receive("bob").ends_with("Your turn: take DIE\n")
+    expect send("bob", "leave") == "bob leaves the table.\n"
+    expect receive("cy").contains("The game is over: cy wins!")
+    expect send("bob", "join\nstart").contains("Round 1 of 12")
   })
 }

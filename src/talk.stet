@@ -4,6 +4,7 @@ import shared_state
 import tasks
 import server/listener
 import ./command
+import ./game { IllegalMove }
 import ./hall { SharedHall }
 import ./outboxes
 
@@ -66,7 +67,10 @@ fn obey(name: Str, line: Str) {
   if line.is_blank() { return }
   order = command.parse(line) catch e { return refuse(name, e.advice) }
   shared_state.change(SharedHall, (state, tx) => state.obey(edit tx, name, order)) catch e {
-    refuse(name, e.reason)
+    match e {
+      hall.Refusal(refusal) => refuse(name, refusal.reason)
+      IllegalMove(move) => refuse(name, move.reason)
+    }
   }
 }
 
