@@ -52,7 +52,7 @@ fn Chart.symbol(self, cell: Cell) -> Text {
 }
 
 fn Chart.land_symbol(self, cell: Cell) -> Text {
-  for spot in 1..=radius {
+  for spot in grid.spots {
     if @viewer.beach(spot) == cell { return " {spot}" }
   }
 

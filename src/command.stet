@@ -1,11 +1,24 @@
 // Reads the lines that players type.
-import ./flight { Die }
+import ./flight { Die, Throw }
+import ./grid { Spot }
 
 const default_table = "fjord"
 const max_name_size = 16
 pub const name_rule = "a name is 1 to {max_name_size} letters or digits"
 
-pub type Command = tables | join(table_name: Text) | leave | start | look | draft(Die) | help | quit
+pub type Command =
+  | tables
+  | join(table_name: Text)
+  | leave
+  | start
+  | look
+  | draft(Die)
+  | preview(Throw)
+  | compare(List<Throw>)
+  | throw(Throw)
+  | rules
+  | help
+  | quit
 
 // A line that isn't a command, with advice for whoever typed it.
 pub data BadCommand { advice: Text }
@@ -21,10 +34,29 @@ pub fn parse(line: Str) -> Command {
     ["look"] => :look
     ["take", die] => :draft(parse_die(die))
     ["take", ..] => fail BadCommand { advice: "name one die by its number, as in: take 4" }
+    ["preview", strength, angle, spin] =>
+      :compare(grid.spots.map(spot => parse_throw(strength, angle, spin, spot)))
+    ["preview", strength, angle, spin, spot] =>
+      :preview(parse_throw(strength, angle, spin, parse_spot(spot)))
+    ["throw", strength, angle, spin, spot] =>
+      :throw(parse_throw(strength, angle, spin, parse_spot(spot)))
+    ["preview", ..] | ["throw", ..] => fail BadCommand {
+      advice: "give the strength, angle, spin and spot, as in: preview 5 2 4 3",
+    }
+    ["rules"] => :rules
     ["help"] => :help
     ["quit"] => :quit
     else => fail BadCommand { advice: "that isn't a command. Try: help" }
   }
+}
+
+fn parse_throw(strength: Str, angle: Str, spin: Str, spot: Spot) -> Throw {
+  Throw { strength: parse_die(strength), angle: parse_die(angle), spin: parse_die(spin), spot }
+}
+
+fn parse_spot(word: Str) -> Spot {
+  if word.parse_digits(10) is some(number) and Spot.of(number) is some(spot) { return spot }
+  fail BadCommand { advice: "a spot is a number from 1 to 5." }
 }
 
 fn parse_die(word: Str) -> Die {

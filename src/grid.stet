@@ -92,6 +92,8 @@ pub table Shore | title: Str   | facing: Heading {
 // A place to stand on a shore, counted from the left of a giant who faces the sea.
 pub type Spot = Int where 1 <= it <= radius
 
+pub const spots: List<Spot> = [1, 2, 3, 4, 5]
+
 // The cell of beach at a spot.
 pub fn Shore.beach(self, spot: Spot) -> Cell {
   edge = radius + 1

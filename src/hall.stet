@@ -3,7 +3,7 @@
 import random { Rng }
 import shared_state { SharedState, Table, Tx, Visitor }
 import ./command { Command }
-import ./flight { Die }
+import ./flight { Die, Throw }
 import ./game { Game, max_giants, min_giants }
 import ./help
 import ./outboxes { Outboxes }
@@ -46,7 +46,7 @@ pub fn new(seed: u64) -> SharedState<Hall> {
 // Returns false if the name is taken.
 pub fn Hall.enter(edit self, edit tx: Tx, name: Str) -> Bool {
   if not @outboxes.open(name) { return false }
-  @outboxes.tell(edit tx, name, "Welcome, {name}. Try: join, or help")
+  @outboxes.tell(edit tx, name, "Welcome, {name}. Try: join, rules or help")
   true
 }
 
@@ -61,8 +61,12 @@ pub fn Hall.obey(edit self, edit tx: Tx, name: Str, order: Command) {
     :join(table_name) => @join(edit tx, name, table_name)
     :leave => @leave(edit tx, name)
     :start => @start(edit tx, name)
-    :look => @look(edit tx, name)
+    :look => @show(edit tx, name, current => report.overview(current, name))
     :draft(die) => @draft(edit tx, name, die)
+    :preview(throw) => @show(edit tx, name, current => report.preview(current, name, throw))
+    :compare(throws) => @show(edit tx, name, current => report.comparison(current, name, throws))
+    :throw(throw) => @throw_stone(edit tx, name, throw)
+    :rules => @outboxes.tell(edit tx, name, help.rules)
     :help => @outboxes.tell(edit tx, name, help.commands)
     :quit => @outboxes.say_goodbye(edit tx, name)
   }
@@ -147,15 +151,28 @@ fn Hall.start(edit self, edit tx: Tx, name: Str) {
   @announce_turn(edit tx, table_name)
 }
 
-fn Hall.look(edit self, edit tx: Tx, name: Str) {
+// Tells one player something about their game.
+fn Hall.show(edit self, edit tx: Tx, name: Str, describe: fn(Game) -> Text) {
   current = @game_at(@table_name(name))
-  @outboxes.tell(edit tx, name, report.overview(current, name))
+  @outboxes.tell(edit tx, name, describe(current))
 }
 
 fn Hall.draft(edit self, edit tx: Tx, name: Str, die: Die) {
   table_name = @table_name(name)
   @game_to_edit(table_name).draft(name, die)
   @tell_table(edit tx, table_name, "{name} takes a {die}.")
+  @announce_turn(edit tx, table_name)
+}
+
+fn Hall.throw_stone(edit self, edit tx: Tx, name: Str, throw: Throw) {
+  table_name = @table_name(name)
+  before = copy @game_at(table_name)  // The path is drawn on the sea that the stone crossed.
+  thrown = @game_to_edit(table_name).throw_stone(name, throw)
+  @tell_table(edit tx, table_name, "\n{name} throws {report.describe_throw(throw)}")
+  for giant in before.giants {
+    @outboxes.tell(edit tx, giant.name, report.plotted(before, giant.name, thrown))
+  }
+
   @announce_turn(edit tx, table_name)
 }
 

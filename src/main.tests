@@ -158,3 +158,47 @@ test "the turn passes on when its player hangs up, and the last giant wins" with
     expect send("bob", "join\nstart").contains("Round 1 of 12")
   })
 }
+
+// Has each player take the lowest die three times, in this order.
+fn draft_all(names: [Str]) {
+  for _ in 0..3 {
+    for name in names {
+      _ = receive(name)
+      die = dice_after("The roll: ", send(name, "look")).first_bytes(1)
+      expect send(name, "take {die}").starts_with("{name} takes a {die}.")
+    }
+  }
+}
+
+test "through a whole game, each throw prints just what its preview did" with scenarios {
+  with_server(() => {
+    var names: List<Str> = ["ann", "bob"], last_reply = ""
+    _ = start_game(names)
+    for _ in 0..12 {
+      draft_all(names)
+      for index, name in names {
+        numbers = "{dice_after("You hold ", send(name, "look"))} {index + 2}"
+        path = copy (send(name, "preview {numbers}").cut_text("A preview of ").1 else "no preview")
+        last_reply = send(name, "throw {numbers}")
+        expect last_reply.starts_with("\n{name} throws {path}")
+      }
+
+      names.reverse()
+    }
+
+    expect last_reply.contains("The game is over")
+    expect send("bob", "start").contains("Round 1 of 12")
+  })
+}
+
+test "a preview is private, changes nothing, and may be out of turn" with scenarios {
+  with_server(() => {
+    _ = start_game(["ann", "bob"])
+    before = send("bob", "look")
+    expect send("bob", "preview 6 1 6 1").starts_with("\nA preview of strength 6, angle 1")
+    expect send("bob", "preview 1 1 4").starts_with("  spot 1: 0 points   K1\n")
+    expect send("bob", "preview 1 1 4").ends_with("  spot 5: 0 points   aground\n")
+    expect send("bob", "look") == before
+    expect receive("ann") == ""
+  })
+}

@@ -1,7 +1,11 @@
 // Puts a game into words for its players.
+import ./causeway { Causeway }
 import ./chart { Chart }
-import ./flight { Die, Hop }
+import ./flight { Die, Hop, Throw }
 import ./game { Game, Giant }
+import ./outcome { Outcome }
+
+fn count_points(points: Int) -> Text { points.with_noun("point", "points") }
 
 fn list_dice(dice: [Die]) -> Text { dice.map(die => "{die}").join(" ") }
 
@@ -22,7 +26,7 @@ fn standings(giants: [Giant]) -> Text {
     .map(giant => {
       who = "{giant.name} ({giant.shore.title})"
       dice = if giant.hand.is_empty() { "" } else { ", holding {list_dice(giant.hand)}" }
-      "  {who}: {giant.score.with_noun("point", "points")}{dice}"
+      "  {who}: {count_points(giant.score)}{dice}"
     })
     .join("\n")
 }
@@ -56,4 +60,64 @@ fn final_scores(state: Game) -> Text {
   verdict = "{winners.join(" and ")} {if winners.size == 1 { "wins" } else { "share the win" }}"
   ranked = state.giants.sorted_by(giant => -giant.score)
   "\nThe game is over: {verdict}!\n{standings(ranked)}\nTo play again: start"
+}
+
+pub fn describe_throw(throw: Throw) -> Text {
+  "strength {throw.strength}, angle {throw.angle} and spin {throw.spin}, from spot {throw.spot}:"
+}
+
+pub fn preview(state: Game, viewer: Str, throw: Throw) -> Text {
+  "\nA preview of {describe_throw(throw)}\n{plotted(state, viewer, state.preview(viewer, throw))}"
+}
+
+// A line for each throw, with its points and the cells where it comes down.
+pub fn comparison(state: Game, viewer: Str, throws: [Throw]) -> Text {
+  throws
+    .map(throw => {
+      previewed = state.preview(viewer, throw)
+      path = previewed.hops.map(mark_hop).join(" ")
+      "  spot {throw.spot}: {count_points(previewed.points()).pad_end(10)} {path}"
+    })
+    .join("\n")
+}
+
+fn mark_hop(hop: Hop) -> Text {
+  match hop.surface {
+    :water => chart.cell_name(hop.cell)
+    :buoy => "{chart.cell_name(hop.cell)}*"
+    :island(_) => "{chart.cell_name(hop.cell)}#"
+    :land => "aground"
+  }
+}
+
+// A stone's path on the chart, and then each hop and causeway in words.
+pub fn plotted(state: Game, viewer: Str, thrown: Outcome) -> Text {
+  var lines: List<Text> = [draw_sea(state, viewer, thrown.hops)]
+  for index, hop in thrown.hops {
+    landing = describe_landing(hop, index == thrown.hops.size - 1)
+    points = thrown.bell_points(index)
+    lines.push(
+      "  ({index + 1}) hops {hop.length} and {landing}{if points > 0 { ": +{points}" } else { "" }}"
+    )
+  }
+
+  lines.append(thrown.causeways.map(describe_causeway))
+  lines.push("That's {count_points(thrown.points())}.")
+  lines.join("\n")
+}
+
+fn describe_landing(hop: Hop, is_last: Bool) -> Text {
+  action = match hop.surface {
+    :water => if is_last { "sinks at" } else { "skips at" }
+    :buoy => if is_last { "rings the bell as it sinks at" } else { "rings the bell at" }
+    :island(_) => if is_last { "piles onto the island at" } else { "glances off the island at" }
+    :land => return "runs aground"
+  }
+
+  "{action} {chart.cell_name(hop.cell)}"
+}
+
+fn describe_causeway(found: Causeway) -> Text {
+  route = found.route.map(chart.cell_name).join(" ")
+  "  A causeway joins {found.from.title} to {found.to.title}, by {route}: +{found.points()}"
 }
