@@ -2,6 +2,7 @@
 // on a draft, so if it fails or panics, the hall stays as it was and nobody is told anything.
 import random { Rng }
 import shared_state { SharedState, Table, Tx, Visitor }
+import tasks
 import ./command { Command }
 import ./flight { Die, Throw }
 import ./game { Game, max_giants, min_giants }
@@ -10,12 +11,13 @@ import ./outboxes { Outboxes }
 import ./report
 
 const max_tables_listed = 50
+const turn_limit = 10m
 
 pub shared port SharedHall = SharedState<Hall>
 
 // The players at one table, in the order that they sat down. While they have a game, they are its
 // giants.
-data Party { players: List<Text> = [], game: Game? = none }
+data Party { players: List<Text> = [], game: Game? = none, turn_deadline: MonotonicTime? = none }
 
 pub type Hall {
   pub outboxes: Outboxes = Outboxes(),
@@ -184,5 +186,31 @@ fn Hall.announce_turn(edit self, edit tx: Tx, table_name: Str) {
     @outboxes.tell(edit tx, player, report.next_turn(current, player))
   }
 
-  if current.phase is :over { party.game = none }
+  if current.phase is :over {
+    party = Party { players: party.players }
+  } else {
+    party.turn_deadline = Clock.monotonic() + turn_limit
+  }
+}
+
+// Unseats each player who has run out of time for their turn.
+fn Hall.unseat_sleepers(edit self, edit tx: Tx) {
+  now = Clock.monotonic()
+  overdue = @parties.keys_where((_, party) => party.turn_deadline is some(due) and due <= now)
+  for table_name in overdue {
+    mover = @parties.at(table_name).game?.mover() else panic("only a turn has a deadline")
+    sleeper = copy mover.name
+    @tell_table(edit tx, table_name, "{sleeper} has fallen asleep.")
+    @unseat(edit tx, sleeper)
+  }
+}
+
+pub fn watch_for_sleepers() {
+  while tasks.sleep(5s) is :woke {
+    tasks.isolated(
+      () => shared_state.change(SharedHall, (state, tx) => state.unseat_sleepers(edit tx))
+    ) catch why {
+      Log.line("couldn't check the turns' time limits: {why}")
+    }
+  }
 }

@@ -1,6 +1,6 @@
 // These tests run the real main on a simulated network and clock.
 import tasks
-import server/scenarios { checkpoint, close, send_sigterm, write_bytes }
+import server/scenarios { checkpoint, close, send_sigterm, wait, write_bytes }
 
 fn with_server(scenario: fn()) {
   scenarios.run(main, settings: ["--listen", "127.0.0.1:8090", "--seed", "1"], scenario)
@@ -200,5 +200,36 @@ test "a preview is private, changes nothing, and may be out of turn" with scenar
     expect send("bob", "preview 1 1 4").ends_with("  spot 5: 0 points   aground\n")
     expect send("bob", "look") == before
     expect receive("ann") == ""
+  })
+}
+
+test "a player who stalls for ten minutes is unseated, and those who waited play on"
+    with scenarios {
+  with_server(() => {
+    _ = start_game(["ann", "bob", "cy"])
+    wait(9m)
+    expect send("ann", "look").ends_with("Your turn: take DIE\n")  // This buys no more time.
+    wait(70s)
+    expect receive("ann") == "ann has fallen asleep.\nann leaves the table.\n"
+    expect receive("bob").ends_with("Your turn: take DIE\n")
+
+    wait(9m)
+    expect receive("bob") == ""
+    wait(70s)
+    expect receive("cy").contains("cy wins!")
+
+    wait(30m)
+    expect send("cy", "tables") == "At fjord: cy.\n"
+  })
+}
+
+test "a player who stops reading doesn't delay the others, and is dropped" with scenarios {
+  with_server(() => {
+    die = dice_after("The roll: ", start_game(["ann", "bob", "cy"])).first_bytes(1)
+    _ = write_bytes("cy", "rules\n".repeat(500), 0s)
+    expect send("ann", "take {die}").starts_with("ann takes")
+    expect receive("bob").ends_with("Your turn: take DIE\n")
+    wait(5m)
+    expect receive("ann").starts_with("cy leaves the table.\n")
   })
 }

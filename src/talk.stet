@@ -13,7 +13,8 @@ const max_line_size = 256
 pub const options: listener.Options = listener.Options {
   shutdown_timeout: 4s,
   limits: tasks.Limits { cpu: :per_slice(10s), memory: 4 << 20 },
-  read_timeout: 60s,
+  idle_timeout: 10m,  // for giving a name
+  read_timeout: 10m,  // for finishing a line, since some clients send each key as it is typed
   files_per_connection: 0,
   memory_per_connection: 2 * outboxes.max_outbox_size,
 }
