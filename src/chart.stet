@@ -3,7 +3,7 @@ import ./flight { Hop }
 import ./grid { Cell, Shore, radius }
 import ./sea { Sea }
 
-pub const legend = ". water  * buoy  # island  #2 pile of two  ^ land  @ giant  1-5 your spots"
+pub const legend = "* buoy  # island  #2 pile of two  ne shore  ^ headland  @ giant  1-5 your spots"
 
 const row_letters = "ABCDEFGHIJK"
 const coast = radius + 1  // how far the beaches are from the middle
@@ -57,5 +57,11 @@ fn Chart.land_symbol(self, cell: Cell) -> Text {
   }
 
   middle_spot = (radius + 1) / 2
-  if @giants.any(shore => shore.beach(middle_spot) == cell) { " @" } else { " ^" }
+  if @giants.any(shore => shore.beach(middle_spot) == cell) { return " @" }
+
+  for shore in Shore.all {
+    if grid.spots.any(spot => shore.beach(spot) == cell) { return " {shore.initials}" }
+  }
+
+  " ^"
 }

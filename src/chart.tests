@@ -10,18 +10,18 @@ test "a chart shows the sea, the giants and a stone's path" {
 
   hops = flight.plot(sea, :south, flight.Throw { strength: 4, angle: 3, spin: 5, spot: 3 })
   expect Chart { sea, viewer: :south, giants: [:north, :south], hops }.draw() == """
-                   ^   ^   ^   @   ^   ^   ^
-    A            ^   ^   #   .   .   .   ^   ^
-    B          ^   .   .   .   .   .   .   .   ^
-    C        ^   .   .   .   .   .   .   .   .   ^
-    D      ^   .   .   .   .   .   .   .   .   .   ^
-    E    ^   .   .   .   .   .   .   .   .   .   .   ^
+                   ^   n   n   @   n   n   ^
+    A            nw  ^   #   .   .   .   ^   ne
+    B          nw  .   .   .   .   .   .   .   ne
+    C        nw  .   .   .   .   .   .   .   .   ne
+    D      nw  .   .   .   .   .   .   .   .   .   ne
+    E    nw  .   .   .   .   .   .   .   .   .   .   ne
     F  ^   ^   *   .   .   .   #2 (2) (3)  .   .   ^   ^
-    G    ^   .   .   .   .   .   .   .   .   .   .   ^
-    H      ^   .   .   .   .  (1)  .   .   .   .   ^
-    I        ^   .   .   .   .   .   .   .   .   ^
-    J          ^   .   .   .   .   .   .   .   ^
-    K            ^   ^   .   .   .   .   ^   ^
+    G    sw  .   .   .   .   .   .   .   .   .   .   se
+    H      sw  .   .   .   .  (1)  .   .   .   .   se
+    I        sw  .   .   .   .   .   .   .   .   se
+    J          sw  .   .   .   .   .   .   .   se
+    K            sw  ^   .   .   .   .   ^   se
                    ^   1   2   3   4   5   ^
     """
 }

@@ -80,13 +80,13 @@ pub fn Cell.neighbors(self) -> List<Cell> {
 }
 
 // The shores, clockwise. `facing` is straight out to sea.
-pub table Shore | title: Str   | facing: Heading {
-  north         | "north"      | 6
-  north_east    | "north-east" | 8
-  south_east    | "south-east" | 10
-  south         | "south"      | 0
-  south_west    | "south-west" | 2
-  north_west    | "north-west" | 4
+pub table Shore | initials: Str | title: Str   | facing: Heading {
+  north         | "n"           | "north"      | 6
+  north_east    | "ne"          | "north-east" | 8
+  south_east    | "se"          | "south-east" | 10
+  south         | "s"           | "south"      | 0
+  south_west    | "sw"          | "south-west" | 2
+  north_west    | "nw"          | "north-west" | 4
 }
 
 // A place to stand on a shore, counted from the left of a giant who faces the sea.

@@ -145,6 +145,9 @@ test "everyone sees a die taken, and nobody takes one out of turn" with scenario
     news = "ann takes a {die}.\nThe roll: {rest}."
     expect send("ann", "take {die}") == "{news} Waiting for bob to take a die.\n"
     expect receive("bob") == "{news} Your turn: take DIE\n"
+
+    _ = send("bob", "take {rest[..1]}")
+    expect receive("ann").ends_with("You hold {die}. Your turn: take DIE\n")
   })
 }
 

@@ -46,11 +46,11 @@ pub fn next_turn(state: Game, viewer: Str) -> Text {
 fn prompt(state: Game, viewer: Str) -> Text {
   mover = state.mover() else return final_scores(state)
   roll = "The roll: {list_dice(state.roll)}."
+  held = if mover.hand.is_empty() { "" } else { "You hold {list_dice(mover.hand)}. " }
   match (state.phase is :drafting, mover.name == viewer) {
-    (true, true) => "{roll} Your turn: take DIE"
+    (true, true) => "{roll} {held}Your turn: take DIE"
     (true, false) => "{roll} Waiting for {mover.name} to take a die."
-    (false, true) =>
-      "You hold {list_dice(mover.hand)}. Your turn: preview or throw STRENGTH ANGLE SPIN SPOT"
+    (false, true) => "{held}Your turn: preview or throw STRENGTH ANGLE SPIN SPOT"
     (false, false) => "Waiting for {mover.name} to throw."
   }
 }
