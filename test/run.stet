@@ -1,0 +1,84 @@
+// Plays whole five-giant games on the built server, at many tables at once, over real sockets.
+// The program's path is in PROGRAM, and a free port is in PORT.
+import exec
+import net
+import settings
+import tasks
+
+const table_count = 60
+const seats = 5
+const rounds = 5
+
+type Player { socket: net.Conn, unread: Text = "" }
+
+fn Player.say(edit self, line: Str) { @socket.add("{line}\n".bytes) }
+
+// Reads up to the next `marker`, and returns what came before it.
+fn Player.wait_for(edit self, marker: Str) -> Text {
+  loop {
+    if @unread.cut_text(marker) is (before, some(after)) {
+      heard = copy before
+      @unread = copy after
+      return heard
+    }
+
+    bytes = tasks.limit_waits(30s, () => @socket.next()) catch e {
+      Log.line("waited for {marker} after {@unread.last_bytes(100)}")
+      fail e
+    }
+
+    @unread.add((bytes else panic("the server hung up")).utf8_lossy())
+  }
+}
+
+fn add_player_to_each(edit tables: List<List<Player>>, port: net.Port) {
+  for number, edit players in tables {
+    var player = Player { socket: net.connect("127.0.0.1", port) }
+    player.say("giant{(number * seats + players.size).zero_pad(11)}")  // the longest name
+    player.say("join table{number.zero_pad(11)}".pad_end(256))         // the longest line
+    _ = player.wait_for("sits down")
+    players.push(player)
+  }
+}
+
+fn play_round(edit players: List<Player>, round: Int) {
+  for pick in 0..3 * seats {
+    edit player = players[(round + pick) % seats]
+    prompt = player.wait_for("Your turn: take DIE\n")
+    roll = prompt.cut_last(':').1 else panic("the prompt has no roll")
+    player.say("take {roll.trim().first_bytes(1)}")
+  }
+
+  for turn in 0..seats {
+    edit player = players[(round + turn) % seats]
+    dice = player.wait_for(". Your turn: preview or throw").last_bytes(5)
+    player.say("preview {dice} {turn + 1}\nthrow {dice} {turn + 1}")
+    _ = player.wait_for("A preview of ")
+    previewed = player.wait_for("That's")
+    _ = player.wait_for(" throws ")
+    if player.wait_for("That's") != previewed { panic("a throw differs from its preview") }
+  }
+}
+
+fn main() {
+  program = Env.get("PROGRAM") else panic("PROGRAM isn't set")
+  port = settings.port("PORT") else panic("PORT isn't set")
+  command = exec.any_program(program, ["--listen", "127.0.0.1:{port}"])
+  :started(server) = exec.start(command, exec.Start { output: :pipe, error: :inherit })
+    else panic("the server didn't start")
+  if Exec.stream(server, :output)?.next() is none { panic("the server didn't start") }
+
+  var tables = List.filled_by(table_count, _ => List<Player>())
+  for _ in 0..seats - 1 { add_player_to_each(edit tables, port) }
+  tables[0][0].say("tables")
+  _ = tables[0][0].wait_for("and 10 more\n")
+  add_player_to_each(edit tables, port)
+
+  tasks.each(edit tables, (_, players) => {
+    players[0].say("start")
+    for round in 0..rounds { play_round(edit players, round) }
+    for edit player in players { _ = player.wait_for("The game is over") }
+  })
+
+  if exec.stop(server, :term, 10s) is not :exited(0) { panic("the server didn't stop cleanly") }
+}
