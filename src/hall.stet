@@ -30,7 +30,8 @@ pub table Refusal  | reason: Str {
   already_seated   | "you're already at a table. Try: leave"
   not_seated       | "you aren't at a table. Try: join"
   table_is_full    | "that table is full. Try: join TABLE, with another name"
-  game_in_progress | "a game is under way at that table."
+  table_is_playing | "that table has begun its game. Try: join TABLE, with another name"
+  game_in_progress | "the game has already begun."
   too_few_players  | "a game needs at least two giants."
   no_game          | "the game hasn't begun. Try: start"
 }
@@ -75,7 +76,7 @@ pub fn Hall.obey(edit self, edit tx: Tx, name: Str, order: Command) {
 }
 
 fn Party.refusal_to_join(self) -> Refusal? {
-  if @game is not none { return :game_in_progress }
+  if @game is not none { return :table_is_playing }
   if @players.size >= max_giants { :table_is_full } else { none }
 }
 

@@ -130,8 +130,9 @@ test "a game needs two players, and then its table is closed" with scenarios {
     _ = send("cy", "leave")
 
     expect start_game(["ann", "bob"]).ends_with(send("ann", "look"))
-    expect send("bob", "start") == "Sorry, a game is under way at that table.\n"
-    expect send("cy", "join fjord") == "Sorry, a game is under way at that table.\n"
+    expect send("bob", "start") == "Sorry, the game has already begun.\n"
+    expect send("cy", "join fjord")
+      == "Sorry, that table has begun its game. Try: join TABLE, with another name\n"
     expect send("cy", "tables").starts_with("Nobody is waiting")
   })
 }
