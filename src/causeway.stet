@@ -16,29 +16,24 @@ pub fn Causeway.points(self) -> Int {
 // The causeways that a new stone completes, with each pair of shores named once, in clockwise
 // order.
 pub fn completed_by(stones: [Cell], sunk: Cell) -> List<Causeway> {
-  claim every found in result {
-    Int(found.from) < Int(found.to)
-      and joins(stones + [sunk], found.from, found.to, found.route)
-      and are_apart(stones, found.from, found.to)
-  }
-
+  claim every found in result { is_completed_by(stones, sunk, found) }
+  claim has_no_repeats(result)
   claim every from: Shore {
     every to: Shore {
-      if Int(from) < Int(to) and is_newly_joined(stones, sunk, from, to) { names(result, from, to) }
+      if Int(from) < Int(to) and is_newly_joined(stones, sunk, from, to) {
+        has_pair(result, from, to)
+      }
     }
   }
 
   var after = copy stones, causeways = List<Causeway>()
   after.push(sunk)
   for at, (from, to) in shore_pairs {
-    invariant every found in causeways {
-      Int(found.from) < Int(found.to)
-        and joins(stones + [sunk], found.from, found.to, found.route)
-        and are_apart(stones, found.from, found.to)
-    }
-
+    invariant every found in causeways { is_completed_by(stones, sunk, found) }
+    invariant has_no_repeats(causeways)
+    invariant every pair in shore_pairs[at..] { not has_pair(causeways, pair.0, pair.1) }
     invariant every pair in shore_pairs[..at] {
-      if is_newly_joined(stones, sunk, pair.0, pair.1) { names(causeways, pair.0, pair.1) }
+      if is_newly_joined(stones, sunk, pair.0, pair.1) { has_pair(causeways, pair.0, pair.1) }
     }
 
     route = find_route(after, from, to) else continue
@@ -51,15 +46,25 @@ pub fn completed_by(stones: [Cell], sunk: Cell) -> List<Causeway> {
 const shore_pairs: List<(Shore, Shore)> =
   Shore.all.flat_map(from => Shore.all[Int(from) + 1..].map(to => (from, to)))
 
-pub spec fn names(causeways: [Causeway], from: Shore, to: Shore) -> Bool {
+spec fn is_completed_by(stones: [Cell], sunk: Cell, found: Causeway) -> Bool {
+  Int(found.from) < Int(found.to)
+    and joins(stones + [sunk], found.from, found.to, found.route)
+    and are_apart(stones, found.from, found.to)
+}
+
+spec fn has_no_repeats(causeways: [Causeway]) -> Bool {
+  every at, found in causeways { not has_pair(causeways[..at], found.from, found.to) }
+}
+
+spec fn has_pair(causeways: [Causeway], from: Shore, to: Shore) -> Bool {
   any found in causeways { found.from == from and found.to == to }
 }
 
-pub spec fn is_newly_joined(stones: [Cell], sunk: Cell, from: Shore, to: Shore) -> Bool {
+spec fn is_newly_joined(stones: [Cell], sunk: Cell, from: Shore, to: Shore) -> Bool {
   are_apart(stones, from, to) and not are_apart(stones + [sunk], from, to)
 }
 
-pub spec fn are_apart(stones: [Cell], from: Shore, to: Shore) -> Bool {
+spec fn are_apart(stones: [Cell], from: Shore, to: Shore) -> Bool {
   every route: List<Cell> { not joins(stones, from, to, route) }
 }
 
@@ -69,7 +74,7 @@ pub proof fn shores_stay_joined(stones: [Cell], later: [Cell], from: Shore, to: 
 }
 
 // Whether `route` is a walk from one shore to the other that steps only on islands, with no gap.
-pub spec fn joins(stones: [Cell], from: Shore, to: Shore, route: [Cell]) -> Bool {
+spec fn joins(stones: [Cell], from: Shore, to: Shore, route: [Cell]) -> Bool {
   leads_from(stones, from, route) and to.touches(route[route.size - 1])
 }
 

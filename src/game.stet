@@ -140,6 +140,16 @@ pub fn Game.throw_stone(edit self, name: Str, throw: Throw) -> Outcome {
       }
   }
 
+  // The thrower gains the throw's points, and no other score changes.
+  claim if succeeds {
+    every seat, before in old @giants {
+      gain = if (old self).seat_to_move() == seat { result.points() } else { 0 }
+      any after in @giants {
+        after.shore == before.shore and after.score == before.score + gain
+      }
+    }
+  }
+
   seat = @seat_for_move(name)
   if @phase is not :throwing { fail IllegalMove.still_drafting }
   if @giants[seat].hand.sorted() != throw.dice().sorted() { fail IllegalMove.not_your_dice }
