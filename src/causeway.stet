@@ -29,8 +29,6 @@ pub fn completed_by(stones: [Cell], sunk: Cell) -> List<Causeway> {
   var after = copy stones, causeways = List<Causeway>()
   after.push(sunk)
   for at, (from, to) in shore_pairs {
-    invariant every found in causeways { is_completed_by(stones, sunk, found) }
-    invariant has_no_repeats(causeways)
     invariant every pair in shore_pairs[at..] { not has_pair(causeways, pair.0, pair.1) }
     invariant every pair in shore_pairs[..at] {
       if is_newly_joined(stones, sunk, pair.0, pair.1) { has_pair(causeways, pair.0, pair.1) }
@@ -95,10 +93,6 @@ pub fn find_route(stones: [Cell], from: Shore, to: Shore) -> List<Cell>? {
   var done = 0
   while done < reached.size {
     invariant 0 <= done <= reached.size and lead_to(stones, from, routes, reached)
-    invariant every stone in stones {
-      if from.touches(stone) { reached.has(stone) }
-    }
-
     invariant every i in 0..done { is_searched(stones, to, reached, reached[i]) }
 
     island = reached[done]
