@@ -6,11 +6,21 @@ pub data Causeway { from: Shore, to: Shore, route: List<Cell> }
 
 // Shores that are further apart are worth more.
 pub fn Causeway.points(self) -> Int {
+  claim if headlands_between(@from, @to) == 1 { result == 3 }
+  claim if headlands_between(@from, @to) == 2 { result == 5 }
+  claim if headlands_between(@from, @to) == 3 { result == 7 }
+
   match (Int(@from) - Int(@to)).abs() {
     3 => 7
     2 | 4 => 5
     else => 3
   }
+}
+
+// How many headlands a giant passes on the shorter walk around the coast.
+spec fn headlands_between(from: Shore, to: Shore) -> Int {
+  clockwise = (Int(to) - Int(from)).floor_mod(6)
+  min(clockwise, 6 - clockwise)
 }
 
 // The causeways that a new stone completes, with each pair of shores named once, in clockwise

@@ -60,3 +60,9 @@ test "a stone that joins a third shore scores for each new pair" {
 test "the north and north-west shores are next to each other too" {
   expect scored(islands([(1, -5), (0, -4)]), Cell { q: -1, r: -4 }) == [(:north, :north_west, 3)]
 }
+
+test "a causeway is worth the same from every shore, whichever way around the coast it goes" {
+  from = each(Shore.all)
+  clockwise = List.filled_by(5, i => Shore.all[(Int(from) + i + 1) % 6])
+  expect clockwise.map(to => Causeway { from, to, route: [] }.points()) == [3, 5, 7, 5, 3]
+}
