@@ -56,6 +56,11 @@ pub fn plot(sea: Sea, shore: Shore, throw: Throw) -> List<Hop> {
   claim grid.distance(shore.beach(throw.spot), result[0].cell) == throw.strength
   claim keeps_shrinking(result)
 
+  // Each hop finds what's really there, and the stone goes on until it's aground or spent.
+  claim every hop in result { hop.surface == sea.surface(hop.cell) }
+  claim every hop in result[..result.size - 1] { hop.cell.is_at_sea() }
+  claim result.last() is some(last) and (last.length == 1 or not last.cell.is_at_sea())
+
   side = spin_side(throw.spin)
   var hops = List<Hop>(), cell = shore.beach(throw.spot)
   var heading: Heading = shore.facing, length: Size = throw.strength

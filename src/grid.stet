@@ -7,6 +7,9 @@ pub data Cell { q: Int, r: Int }
 
 // The number of steps from one cell to another.
 pub fn distance(a: Cell, b: Cell) -> Int {
+  // A step changes two of a cell's three axes, each by one.
+  claim 2 * result == (a.q - b.q).abs() + (a.r - b.r).abs() + (a.q + a.r - b.q - b.r).abs()
+
   (q, r) = (a.q - b.q, a.r - b.r)
   max(max(q.abs(), r.abs()), (q + r).abs())
 }
@@ -16,6 +19,11 @@ pub const middle = Cell { q: 0, r: 0 }
 // The hexagon's corners are land, so that no one island can touch two shores.
 pub fn Cell.is_at_sea(self) -> Bool {
   claim never panics
+
+  // On each of the three axes the cell is inside the hexagon, and on at most one it's at the edge.
+  spec axes = [@q, @r, @q + @r]
+  claim result
+    == (axes.all(axis => -5 <= axis <= 5) and axes.count(axis => axis == 5 or axis == -5) <= 1)
 
   if not (-radius <= @q <= radius and -radius <= @r <= radius) { return false }
   is_toward_corner = @q == 0 or @r == 0 or @q + @r == 0

@@ -24,6 +24,9 @@ pub fn Outcome.new(sea: Sea, shore: Shore, throw: Throw) -> Outcome {
 
 // Where the stone sinks, or none if it runs aground.
 pub fn Outcome.resting_place(self) -> Cell? {
+  claim (result is not none) == (@hops.size > 0 and @hops[@hops.size - 1].cell.is_at_sea())
+  claim if result is some(cell) { cell == @hops[@hops.size - 1].cell }
+
   last = try @hops.last()
   if last.cell.is_at_sea() { last.cell } else { none }
 }

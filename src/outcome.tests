@@ -26,3 +26,9 @@ test "a stone has to sink in a gap to close it, and not just bounce there" {
   expect bounced.hops[0].cell == Cell { q: 4, r: -4 }
   expect bounced.points() == 0
 }
+
+test "a stone rests where its last hop comes down, even on an island" {
+  end = Cell { q: 1, r: -1 }
+  sea = Sea { stones: List.filled(each(0..=4), end) }
+  expect Outcome(sea, :south, straight).resting_place() == end
+}
