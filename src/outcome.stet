@@ -32,6 +32,10 @@ pub fn Outcome.resting_place(self) -> Cell? {
 }
 
 pub fn Outcome.rung_buoys(self) -> List<Cell> {
+  claim every cell: Cell {
+    result.has(cell) == any hop in @hops { hop.cell == cell and hop.surface is :buoy }
+  }
+
   @hops.filter(hop => hop.surface is :buoy).map(hop => hop.cell)
 }
 
@@ -41,6 +45,13 @@ pub fn Outcome.bell_points(self, hop_index: Size) -> Int {
 }
 
 pub fn Outcome.points(self) -> Int {
+  claim result
+    == range_list(0, @hops.size).sum(at => if @hops[at].surface is :buoy { at + 1 } else { 0 })
+      + @causeways.sum(found => found.points())
+
+  // No throw costs its thrower points.
+  claim result >= 0
+
   bells = List.filled_by(@hops.size, index => @bell_points(index))
   bells.sum() + @causeways.sum(found => found.points())
 }

@@ -33,10 +33,18 @@ pub fn Sea.surface(self, cell: Cell) -> Surface {
 // Moves each buoy that's on one of these cells to open water somewhere else.
 pub fn Sea.drift_buoys(edit self, rung: [Cell], edit rng: Rng) {
   claim @stones == old @stones
+  claim @buoys.size == old @buoys.size
+  claim every index, buoy in old @buoys {
+    if rung.has(buoy) { is_clear(@buoys[index], @stones, rung) } else { @buoys[index] == buoy }
+  }
 
   for index in 0..@buoys.size {
     if not rung.has(@buoys[index]) { continue }
     open = grid.sea_cells().filter(cell => @surface(cell) is :water and not rung.has(cell))
     @buoys[index] = rng.choice(open) else panic("a game has too few stones to fill the sea")
   }
+}
+
+spec fn is_clear(cell: Cell, stones: [Cell], rung: [Cell]) -> Bool {
+  cell.is_at_sea() and not stones.has(cell) and not rung.has(cell)
 }

@@ -24,3 +24,11 @@ test "rung buoys drift to open water, and the others stay" (seed: Int) {
   expect sea.buoys[0] != sea.buoys[1]
   expect sea.buoys[2..] == before.buoys[2..]
 }
+
+test "in a crowded sea, buoys drift to the last open cells, one to each" (seed: Int) {
+  var rng = random.new(seed)
+  cells = grid.sea_cells()
+  var sea = Sea { stones: cells[5..], buoys: cells[..3] }
+  sea.drift_buoys(cells[..2], edit rng)
+  expect Set.of(sea.buoys) == Set.of(cells[2..5])
+}
