@@ -37,12 +37,21 @@ pub type Game {
 
 // The giants are spread around the sea as evenly as they can be.
 fn shores_for(giant_count: Int) -> List<Shore> {
+  claim if 2 <= giant_count <= 5 { result.size == giant_count and is_spread_clockwise(result) }
+
   match giant_count {
     2 => [:north, :south]
     3 => [:north, :south_east, :south_west]
     4 => [:north_east, :south_east, :south_west, :north_west]
     else => [:north, :north_east, :south_east, :south_west, :north_west]
   }
+}
+
+// The shores go once around the sea, and no gap between giants is two shores wider than another.
+spec fn is_spread_clockwise(shores: [Shore]) -> Bool {
+  gaps = range_list(0, shores.size)
+    .map(at => (Int(shores[(at + 1) % shores.size]) - Int(shores[at])).floor_mod(6))
+  gaps.sum() == 6 and gaps.all(gap => gaps.all(other => gap <= other + 1))
 }
 
 // Every giant leads equally often, and about the same number of stones are thrown in any game.
@@ -62,6 +71,17 @@ fn roll_dice(giant_count: Size, edit rng: Rng) -> List<Die> {
 
 pub fn Game.new(names: [Text], seed: u64) -> Game {
   require min_giants <= names.size <= max_giants
+  claim 2 <= result.giants.size <= 5 and result.giants.size == names.size
+  claim every seat, giant in result.giants {
+    giant.name == names[seat]
+      and giant.shore == shores_for(names.size)[seat]
+      and giant.hand.is_empty()
+      and giant.score == 0
+  }
+
+  // The rounds can be shared out equally among the leaders.
+  claim result.round == 1 and result.last_round % names.size == 0
+  claim result.last_round == [12, 9, 8, 5][names.size - 2]
 
   var rng = random.new(seed)
   shores = shores_for(names.size)

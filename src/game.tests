@@ -2,6 +2,19 @@ import ./grid
 
 const everyone: List<Text> = ["ann", "bob", "cy", "di", "ed"]
 
+fn seating(giant_count: Size) -> Text {
+  Game(everyone[..giant_count], 1).giants
+    .map(giant => "{giant.name} {giant.shore.initials}")
+    .join(", ")
+}
+
+test seating {
+  2 => "ann n, bob s"
+  3 => "ann n, bob se, cy sw"
+  4 => "ann ne, bob se, cy sw, di nw"
+  5 => "ann n, bob ne, cy se, di sw, ed nw"
+}
+
 fn Game.mover_name(self) -> Text { @mover()?.name else panic("the game is over") }
 
 // Has each giant take the lowest dice, and returns who moved, in order.
@@ -77,6 +90,24 @@ test "in a whole game, all lead equally often and score what their previews show
     expect leads.get(giant.name) == game.last_round / names.size
     expect scores.get(giant.name) == giant.score
   }
+}
+
+// Plays a whole game, and counts the first giant's throws.
+fn rounds_played(giant_count: Size) -> Int {
+  var game = Game(everyone[..giant_count], 1), rng = random.new(1), throws = 0
+  while game.phase is not :over {
+    if game.phase is :throwing and game.mover_name() == "ann" { throws += 1 }
+    game.make_any_move(edit rng)
+  }
+
+  throws
+}
+
+test rounds_played {
+  2 => 12
+  3 => 9
+  4 => 8
+  5 => 5
 }
 
 test "a game reaches its end, whoever leaves and whenever" (seed: u64) {
