@@ -35,6 +35,18 @@ pub type Game {
   // No two giants share a shore.
   claim every shore: Shore { @giants.count(giant => giant.shore == shore) <= 1 }
 
+  // Rounds go by one at a time, each with a roll for the giants who are still there.
+  claim every pub method {
+    @last_round == old @last_round
+      and (@round == old @round or (@round == old @round + 1 and @is_at_start_of_round()))
+  }
+
+spec fn Game.is_at_start_of_round(self) -> Bool {
+  @phase is :drafting
+    and @roll.size == 3 * @giants.size + 1
+    and every giant in @giants { giant.hand.is_empty() }
+}
+
 // The giants are spread around the sea as evenly as they can be.
 fn shores_for(giant_count: Int) -> List<Shore> {
   claim if 2 <= giant_count <= 5 { result.size == giant_count and is_spread_clockwise(result) }
@@ -73,14 +85,13 @@ pub fn Game.new(names: [Text], seed: u64) -> Game {
   require min_giants <= names.size <= max_giants
   claim 2 <= result.giants.size <= 5 and result.giants.size == names.size
   claim every seat, giant in result.giants {
-    giant.name == names[seat]
-      and giant.shore == shores_for(names.size)[seat]
-      and giant.hand.is_empty()
-      and giant.score == 0
+    giant.name == names[seat] and giant.shore == shores_for(names.size)[seat] and giant.score == 0
   }
 
+  claim result.round == 1 and result.is_at_start_of_round()
+
   // The rounds can be shared out equally among the leaders.
-  claim result.round == 1 and result.last_round % names.size == 0
+  claim result.last_round % names.size == 0
   claim result.last_round == [12, 9, 8, 5][names.size - 2]
 
   var rng = random.new(seed)

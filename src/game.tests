@@ -15,6 +15,13 @@ test seating {
   5 => "ann n, bob ne, cy se, di sw, ed nw"
 }
 
+// Of 9,600 fair dice, 1,600 should show each face, with a standard deviation of 37.
+test "the six faces come up about equally often" (seed: u64) {
+  var rng = random.new(seed), dice = List<Die>()
+  for _ in 0..600 { dice.append(roll_dice(5, edit rng)) }
+  for face in 1..=6 { expect 1350 < dice.count(die => die == face) < 1850 }
+}
+
 fn Game.mover_name(self) -> Text { @mover()?.name else panic("the game is over") }
 
 // Has each giant take the lowest dice, and returns who moved, in order.
@@ -108,6 +115,17 @@ test rounds_played {
   3 => 9
   4 => 8
   5 => 5
+}
+
+test "each round has a new roll, of three dice for each giant who is left and one spare" {
+  var game = Game(everyone, 1), rng = random.new(1)
+  first_roll = copy game.roll
+  while game.round == 1 { game.make_any_move(edit rng) }
+  expect game.roll.size == 16 and game.roll != first_roll
+
+  game.withdraw("cy")
+  while game.round == 2 { game.make_any_move(edit rng) }
+  expect game.roll.size == 13
 }
 
 test "a game reaches its end, whoever leaves and whenever" (seed: u64) {
