@@ -7,7 +7,14 @@ pub type Die = Int where 1 <= it <= 6
 // All that a giant chooses about a throw.
 pub data Throw { strength: Die, angle: Die, spin: Die, spot: Spot }
 
-pub fn Throw.dice(self) -> List<Die> { [@strength, @angle, @spin] }
+pub fn Throw.dice(self) -> List<Die> {
+  // Each of the three uses needs a die of its own.
+  claim every face: Die {
+    result.count_of(face) == Int(@strength == face) + Int(@angle == face) + Int(@spin == face)
+  }
+
+  [@strength, @angle, @spin]
+}
 
 // One hop, with the cell where it came down and what it found there.
 pub data Hop { length: Size, cell: Cell, surface: Surface }

@@ -125,13 +125,15 @@ pub fn Game.draft(edit self, name: Str, die: Die) {
     == (old @phase is :drafting and (old self).mover()?.name == name and (old @roll).has(die))
   claim if fails { identical(self, old self) }
 
-  // The die leaves the roll, and goes to the mover's hand and nobody else's.
+  // The die leaves the roll for the mover's hand, and nothing else about any giant changes.
   claim if succeeds { is_permutation(@roll + [die], old @roll) }
   claim @giants.size == old @giants.size and @sea == old @sea
   claim if succeeds {
     every seat, giant in old @giants {
-      @giants[seat].hand
-        == if (old self).seat_to_move() == seat { giant.hand + [die] } else { giant.hand }
+      after = @giants[seat]
+      after == Giant { ..giant, hand: after.hand }
+        and after.hand
+          == if (old self).seat_to_move() == seat { giant.hand + [die] } else { giant.hand }
     }
   }
 
@@ -171,12 +173,17 @@ pub fn Game.throw_stone(edit self, name: Str, throw: Throw) -> Outcome {
       }
   }
 
-  // The thrower gains the throw's points, and no other score changes.
+  // The thrower spends their dice and gains the throw's points, and no other giant changes.
+  claim @giants.size == old @giants.size
   claim if succeeds {
     every seat, before in old @giants {
-      gain = if (old self).seat_to_move() == seat { result.points() } else { 0 }
-      any after in @giants {
-        after.shore == before.shore and after.score == before.score + gain
+      if (old self).seat_to_move() == seat {
+        any after in @giants {
+          after == Giant { ..before, hand: [], score: after.score }
+            and after.score == before.score + result.points()
+        }
+      } else {
+        @giants.has(before)
       }
     }
   }
@@ -197,6 +204,10 @@ pub fn Game.throw_stone(edit self, name: Str, throw: Throw) -> Outcome {
 // The giant's dice and score go with them, and their islands stay.
 pub fn Game.withdraw(edit self, name: Str) {
   claim @sea == old @sea
+
+  // Everyone else stays, with the same shore, dice and score.
+  claim is_permutation(@giants, (old @giants).filter(giant => giant.name != name))
+  claim if @round == old @round { @roll == old @roll }
 
   @giants.retain(giant => giant.name != name)
   @advance()

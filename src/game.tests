@@ -142,6 +142,16 @@ test "a game reaches its end, whoever leaves and whenever" (seed: u64) {
   expect not game.winners().is_empty()
 }
 
+test "those who stay keep their shores, dice and scores, at any point in a round" {
+  var game = Game(everyone[..3], 1), rng = random.new(1)
+  for seat in 0..3 { game.giants[seat].score = 10 + seat }
+  for _ in 0..each(0..12) { game.make_any_move(edit rng) }
+
+  var stayers = copy game.giants
+  game.withdraw(stayers.remove(each(0..3)).name)
+  expect game.giants.sorted_by(giant => giant.name[..]) == stayers
+}
+
 test "when the leader leaves, the next giant still leads the next round" {
   var game = Game(everyone[..3], 1), rng = random.new(1)
   _ = game.finish_draft()
