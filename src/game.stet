@@ -41,6 +41,61 @@ pub type Game {
       and (@round == old @round or (@round == old @round + 1 and @is_at_start_of_round()))
   }
 
+  // The methods break this partway through, and pass the game to `advance` to restore it.
+  claim every pub method {
+    if (old self).is_in_order() { @is_in_order() }
+  }
+
+  // The order of play changes only with the round, when the lead passes to the next giant.
+  claim every pub method except [withdraw] { @follows_order_of(old self, old @giants) }
+
+// What's true of a new game, and after each move or departure.
+spec fn Game.is_in_order(self) -> Bool {
+  has_turn_to_come = match @phase {
+    :drafting => @giants.size >= 2 and @giants.any(giant => giant.hand.size < 3)
+    :throwing => @giants.size >= 2 and @giants.any(giant => giant.hand.size == 3)
+    :over => false
+  }
+
+  @round <= @last_round and @has_dice_in_order() and (has_turn_to_come or @phase is :over)
+}
+
+// The hands are as turns taken in order would leave them, and the roll can't run out.
+spec fn Game.has_dice_in_order(self) -> Bool {
+  match @phase {
+    :drafting =>
+      are_drafting_in_turn(@giants) and @roll.size > @giants.sum(giant => 3 - giant.hand.size)
+    :throwing => are_throwing_in_turn(@giants)
+    :over => true
+  }
+}
+
+// An earlier giant has as many dice as a later one, or one more.
+spec fn are_drafting_in_turn(giants: [Giant]) -> Bool {
+  every seat, giant in giants {
+    giant.hand.size <= 3
+      and every earlier in 0..seat { 0 <= giants[earlier].hand.size - giant.hand.size <= 1 }
+  }
+}
+
+// A giant has all three dice, unless they and everyone before them have thrown.
+spec fn are_throwing_in_turn(giants: [Giant]) -> Bool {
+  every seat, giant in giants {
+    giant.hand.size == 3 or every earlier in 0..=seat { giants[earlier].hand.size == 0 }
+  }
+}
+
+// `stayers` are the giants from `before` who haven't left.
+spec fn Game.follows_order_of(self, before: Game, stayers: [Giant]) -> Bool {
+  is_new_round = @round != before.round
+  shift = if is_new_round and stayers.first()?.shore == before.leader { 1 } else { 0 }
+  @giants.size == stayers.size
+    and (if is_new_round { @giants.first()?.shore == @leader } else { @leader == before.leader })
+    and every seat, giant in @giants {
+      giant.shore == stayers[if seat + shift < stayers.size { seat + shift } else { 0 }].shore
+    }
+}
+
 spec fn Game.is_at_start_of_round(self) -> Bool {
   @phase is :drafting
     and @roll.size == 3 * @giants.size + 1
@@ -88,7 +143,8 @@ pub fn Game.new(names: [Text], seed: u64) -> Game {
     giant.name == names[seat] and giant.shore == shores_for(names.size)[seat] and giant.score == 0
   }
 
-  claim result.round == 1 and result.is_at_start_of_round()
+  claim result.round == 1 and result.is_at_start_of_round() and result.is_in_order()
+  claim result.leader == result.giants[0].shore
 
   // The rounds can be shared out equally among the leaders.
   claim result.last_round % names.size == 0
@@ -103,6 +159,19 @@ pub fn Game.new(names: [Text], seed: u64) -> Game {
 }
 
 fn Game.seat_to_move(self) -> Size? {
+  claim if @is_in_order() { (result is none) == (@phase is :over) }
+
+  // It's the first giant with the fewest dice in a draft, and then the first who has yet to throw.
+  claim if result is some(seat) {
+    held = @giants[seat].hand.size
+    match @phase {
+      :drafting => @giants.all(giant => giant.hand.size >= held)
+        and @giants[..seat].all(giant => giant.hand.size > held)
+      :throwing => held > 0 and @giants[..seat].all(giant => giant.hand.size == 0)
+      :over => false
+    }
+  }
+
   match @phase {
     :drafting => @giants.find_min_by(giant => giant.hand.size)
     :throwing => @giants.find_where(giant => not giant.hand.is_empty())
@@ -111,7 +180,11 @@ fn Game.seat_to_move(self) -> Size? {
 }
 
 // The giant whose turn it is, or none once the game is over.
-pub fn Game.mover(self) -> read Giant? { @giants[try @seat_to_move()] }
+pub fn Game.mover(self) -> read Giant? {
+  claim if @seat_to_move() is some(seat) { result == @giants[seat] } else { result is none }
+
+  @giants[try @seat_to_move()]
+}
 
 // Fails unless it's this giant's turn.
 fn Game.seat_for_move(self, name: Str) -> Size {
@@ -137,9 +210,21 @@ pub fn Game.draft(edit self, name: Str, die: Die) {
     }
   }
 
+  // The turn passes to the next giant, and from the last back to the first.
+  claim if succeeds and (old self).is_in_order() and (old self).seat_to_move() is some(seat) {
+    @seat_to_move() == if seat + 1 < @giants.size { seat + 1 } else { 0 }
+  }
+
   seat = @seat_for_move(name)
   if @phase is not :drafting { fail IllegalMove.draft_is_over }
   at = @roll.find(die) else fail IllegalMove.not_in_roll
+
+  // Those before the mover have had one more pick than the rest.
+  prove if @is_in_order() {
+    every other, giant in @giants {
+      giant.hand.size == @giants[seat].hand.size + Int(other < seat)
+    }
+  }
 
   @giants[seat].hand.push(@roll.remove(at))
   @advance()
@@ -188,6 +273,17 @@ pub fn Game.throw_stone(edit self, name: Str, throw: Throw) -> Outcome {
     }
   }
 
+  // The turn passes to the next giant, and the last one's throw ends the round.
+  claim if succeeds and (old self).is_in_order() and (old self).seat_to_move() is some(seat) {
+    if seat + 1 < @giants.size {
+      @phase is :throwing and @seat_to_move() == seat + 1
+    } else if old @round < @last_round {
+      @round == old @round + 1
+    } else {
+      @phase is :over
+    }
+  }
+
   seat = @seat_for_move(name)
   if @phase is not :throwing { fail IllegalMove.still_drafting }
   if @giants[seat].hand.sorted() != throw.dice().sorted() { fail IllegalMove.not_your_dice }
@@ -205,11 +301,13 @@ pub fn Game.throw_stone(edit self, name: Str, throw: Throw) -> Outcome {
 pub fn Game.withdraw(edit self, name: Str) {
   claim @sea == old @sea
 
-  // Everyone else stays, with the same shore, dice and score.
-  claim is_permutation(@giants, (old @giants).filter(giant => giant.name != name))
+  // Everyone else stays, with the same shore, dice, score and place in the order of play.
+  spec stayers = (old @giants).filter(giant => giant.name != name)
+  claim is_permutation(@giants, stayers) and @follows_order_of(old self, stayers)
   claim if @round == old @round { @roll == old @roll }
 
   @giants.retain(giant => giant.name != name)
+  prove if (old self).is_in_order() { @has_dice_in_order() }  // This keeps the proof quick.
   @advance()
 }
 

@@ -152,6 +152,19 @@ test "those who stay keep their shores, dice and scores, at any point in a round
   expect game.giants.sorted_by(giant => giant.name[..]) == stayers
 }
 
+test "the lead passes clockwise each round, and the throws go in the order of the draft" {
+  var game = Game(everyone[..3], 1), rng = random.new(1)
+  for order in ["ann bob cy ", "bob cy ann ", "cy ann bob ", "ann bob cy "] {
+    var movers = ""
+    for _ in 0..12 {
+      movers.add("{game.mover_name()} ")
+      game.make_any_move(edit rng)
+    }
+
+    expect movers == order.repeat(4)
+  }
+}
+
 test "when the leader leaves, the next giant still leads the next round" {
   var game = Game(everyone[..3], 1), rng = random.new(1)
   _ = game.finish_draft()
