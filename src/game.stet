@@ -85,6 +85,27 @@ spec fn are_throwing_in_turn(giants: [Giant]) -> Bool {
   }
 }
 
+// The picks and throws that are still to come, if nobody leaves.
+spec fn Game.moves_left(self) -> Int { @moves_left_for(@giants) }
+
+spec fn Game.moves_left_for(self, giants: [Giant]) -> Int {
+  in_later_rounds = 4 * giants.size * (@last_round - @round)
+  match @phase {
+    :drafting => in_later_rounds + giants.sum(giant => 3 - giant.hand.size) + giants.size
+    :throwing => in_later_rounds + giants.count(giant => giant.hand.size > 0)
+    :over => 0
+  }
+}
+
+// A game goes on until no moves are left, and till then the mover has a die to take or three to
+// throw.
+pub proof fn is_never_stuck(game: Game) {
+  require game.is_in_order()
+  claim (game.moves_left() > 0) == (game.phase is not :over)
+  claim if game.phase is :drafting { game.mover() is not none and game.roll.size >= 2 }
+  claim if game.phase is :throwing { game.mover() is some(mover) and mover.hand.size == 3 }
+}
+
 // `stayers` are the giants from `before` who haven't left.
 spec fn Game.follows_order_of(self, before: Game, stayers: [Giant]) -> Bool {
   is_new_round = @round != before.round
@@ -210,6 +231,8 @@ pub fn Game.draft(edit self, name: Str, die: Die) {
     }
   }
 
+  claim if succeeds and (old self).is_in_order() { @moves_left() == (old self).moves_left() - 1 }
+
   // The turn passes to the next giant, and from the last back to the first.
   claim if succeeds and (old self).is_in_order() and (old self).seat_to_move() is some(seat) {
     @seat_to_move() == if seat + 1 < @giants.size { seat + 1 } else { 0 }
@@ -273,6 +296,8 @@ pub fn Game.throw_stone(edit self, name: Str, throw: Throw) -> Outcome {
     }
   }
 
+  claim if succeeds and (old self).is_in_order() { @moves_left() == (old self).moves_left() - 1 }
+
   // The turn passes to the next giant, and the last one's throw ends the round.
   claim if succeeds and (old self).is_in_order() and (old self).seat_to_move() is some(seat) {
     if seat + 1 < @giants.size {
@@ -305,6 +330,12 @@ pub fn Game.withdraw(edit self, name: Str) {
   spec stayers = (old @giants).filter(giant => giant.name != name)
   claim is_permutation(@giants, stayers) and @follows_order_of(old self, stayers)
   claim if @round == old @round { @roll == old @roll }
+
+  // While two are left, they have just the moves that they would have had.
+  claim if stayers.size < 2 { @phase is :over }
+  claim if stayers.size >= 2 and (old self).is_in_order() {
+    @moves_left() == (old self).moves_left_for(stayers)
+  }
 
   @giants.retain(giant => giant.name != name)
   prove if (old self).is_in_order() { @has_dice_in_order() }  // This keeps the proof quick.
