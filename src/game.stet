@@ -35,6 +35,9 @@ pub type Game {
   // No two giants share a shore.
   claim every shore: Shore { @giants.count(giant => giant.shore == shore) <= 1 }
 
+  // Only a throw changes the sea.
+  claim every method except [throw_stone] { @sea == old @sea }
+
   // Rounds go by one at a time, each with a roll for the giants who are still there.
   claim every pub method {
     @last_round == old @last_round
@@ -221,7 +224,7 @@ pub fn Game.draft(edit self, name: Str, die: Die) {
 
   // The die leaves the roll for the mover's hand, and nothing else about any giant changes.
   claim if succeeds { is_permutation(@roll + [die], old @roll) }
-  claim @giants.size == old @giants.size and @sea == old @sea
+  claim @giants.size == old @giants.size
   claim if succeeds {
     every seat, giant in old @giants {
       after = @giants[seat]
@@ -255,6 +258,10 @@ pub fn Game.draft(edit self, name: Str, die: Die) {
 
 // What a throw would do on the sea as it is now. It may be of any dice, and out of turn.
 pub fn Game.preview(self, name: Str, throw: Throw) -> Outcome {
+  claim any giant in @giants {
+    giant.name == name and result == Outcome(@sea, giant.shore, throw)
+  }
+
   Outcome(@sea, @giant(name).shore, throw)
 }
 
@@ -324,8 +331,6 @@ pub fn Game.throw_stone(edit self, name: Str, throw: Throw) -> Outcome {
 
 // The giant's dice and score go with them, and their islands stay.
 pub fn Game.withdraw(edit self, name: Str) {
-  claim @sea == old @sea
-
   // Everyone else stays, with the same shore, dice, score and place in the order of play.
   spec stayers = (old @giants).filter(giant => giant.name != name)
   claim is_permutation(@giants, stayers) and @follows_order_of(old self, stayers)
@@ -344,6 +349,11 @@ pub fn Game.withdraw(edit self, name: Str) {
 
 // The giants with the highest score.
 pub fn Game.winners(self) -> List<Giant> {
+  spec best = @giants.map(giant => giant.score).max()
+  claim every giant: Giant {
+    result.has(giant) == (@giants.has(giant) and giant.score == best)
+  }
+
   @giants.filter(giant => @giants.all(other => other.score <= giant.score))
 }
 
