@@ -161,6 +161,8 @@ fn Hall.show(edit self, edit tx: Tx, name: Str, describe: fn(Game) -> Text) {
 }
 
 fn Hall.draft(edit self, edit tx: Tx, name: Str, die: Die) {
+  claim before Game.draft(_, taker, taken) { taker == name and taken == die }
+
   table_name = @table_name(name)
   @game_to_edit(table_name).draft(name, die)
   @tell_table(edit tx, table_name, "{name} takes a {die}.")
@@ -168,6 +170,13 @@ fn Hall.draft(edit self, edit tx: Tx, name: Str, die: Die) {
 }
 
 fn Hall.throw_stone(edit self, edit tx: Tx, name: Str, throw: Throw) {
+  claim before Game.throw_stone(_, thrower, chosen) { thrower == name and chosen == throw }
+
+  // Any path that's drawn is the real throw's, on the sea that it crossed.
+  claim before report.plotted(state, _, shown) {
+    last Game.throw_stone returned real and shown == real and state.preview(name, throw) == real
+  }
+
   table_name = @table_name(name)
   before = copy @game_at(table_name)  // The path is drawn on the sea that the stone crossed.
   thrown = @game_to_edit(table_name).throw_stone(name, throw)

@@ -195,6 +195,46 @@ test "through a whole game, each throw prints just what its preview did" with sc
   })
 }
 
+// The words and symbols of a plotted throw, without the marks on the beaches, which differ by
+// viewer.
+fn path_in(message: Str) -> Text {
+  plotted = message.cut_text(", from spot ").1 else panic("the message has no throw")
+  lines = plotted.lines()
+  end = lines.find_where(line => line.starts_with("That's")) else panic("the points are missing")
+  marks = lines[1..14].join(" ").words().map(mark => if "(.*#".has(mark[0]) { mark } else { "^" })
+  "{marks.join(" ")}\n{lines[14..end + 1].join("\n")}"
+}
+
+test "everyone at the table sees the thrower's path, and the scores add up to what they saw"
+    with scenarios {
+  with_server(() => {
+    var names: List<Str> = ["ann", "bob", "cy"], scores = Map<Text, Int>()
+    _ = start_game(names)
+    for _ in 0..4 {
+      draft_all(names)
+      for name in names {
+        own = send(name, "throw {dice_after("You hold ", send(name, "look"))} 3")
+        own_path = path_in(own.cut_text("{name} throws").1 else "")
+        for other in names.filter(other => other != name) {
+          expect path_in(receive(other)) == own_path
+        }
+
+        points = own_path.cut_text("That's ").1?.cut(' ').0.to_int()
+        scores.get_or_insert(name, 0) += points else panic("the points aren't a number")
+      }
+
+      names.push(names.remove(0))
+    }
+
+    standings = send("ann", "look")
+    expect scores.any((_, score) => score > 0)
+    for name, score in scores {
+      expect standings.lines()
+        .any(line => line.starts_with("  {name} (") and line.contains(": {score} point"))
+    }
+  })
+}
+
 test "a preview is private, changes nothing, and may be out of turn" with scenarios {
   with_server(() => {
     _ = start_game(["ann", "bob"])
