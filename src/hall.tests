@@ -1,0 +1,72 @@
+const guests: List<Text> = ["ann", "bob", "cy", "di", "ed", "flo", "gus", "hal"]
+const table_names: List<Text> = ["cove", "fjord"]
+
+// The move that the mover at this player's table could make. It may not be this player's turn.
+fn Hall.next_move(self, name: Str) -> Command {
+  current = @game_at(@table_name(name))
+  if current.phase is :drafting { return :draft(current.roll[0]) }
+  hand = current.mover()?.hand else panic("a finished game wasn't cleared")
+  :throw(Throw { strength: hand[2], angle: hand[0], spin: hand[1], spot: 3 })
+}
+
+fn Hall.act_at_random(edit self, edit tx: Tx, name: Str, edit rng: Rng) {
+  match rng.below(50) {
+    0 => @obey(edit tx, name, :leave)
+    1 => {
+      @exit(edit tx, name)
+      expect @enter(edit tx, name)
+    }
+    2..=3 => @obey(edit tx, name, :start)
+    4..=5 => @obey(edit tx, name, :look)
+    6..=7 => @obey(edit tx, name, :preview(Throw { strength: 4, angle: 1, spin: 2, spot: 3 }))
+    8..=19 => @obey(edit tx, name, :join(table_names[rng.below(2)]))
+    else => @obey(edit tx, name, @next_move(name))
+  }
+}
+
+fn Hall.expect_seats_to_agree(self) {
+  for table_name in table_names {
+    seated = guests.filter(name => @table_of.get(name) == table_name)
+    expect @parties.has(table_name) == not seated.is_empty()
+    party = @parties.get(table_name) else continue
+    expect party.players.sorted() == seated and seated.size <= 5
+    expect (party.turn_deadline is none) == (party.game is none)
+    if party.game is some(current) {
+      expect current.giants.map(giant => giant.name).sorted() == seated and seated.size >= 2
+    }
+  }
+}
+
+// A move or a departure changes the giants, and nothing else gives a turn more time.
+fn expect_fair_deadline(before: Party, after: Party) {
+  if after.game?.giants == before.game?.giants {
+    expect after.turn_deadline == before.turn_deadline
+  } else if after.game is not none {
+    expect after.turn_deadline == Clock.monotonic() + 10m
+  }
+}
+
+test "whatever players do, seats and games agree, and other tables are left alone" (seed: u64) {
+  var hall = Hall { seeds: random.new(seed) }, tx = Tx.for_test(), rng = random.new(seed)
+  for name in guests { expect hall.enter(edit tx, name) }
+  for _ in 0..200 {
+    _ = tasks.sleep(1s)
+    for name in guests { _ = hall.outboxes.collect(name) }
+    before = copy hall
+    actor = guests[rng.below(guests.size)]
+    hall.act_at_random(edit tx, actor, edit rng) catch _ {
+      hall = copy before  // The server drops a refused command's draft.
+    }
+
+    hall.expect_seats_to_agree()
+    for table_name in table_names {
+      was = before.parties.get(table_name) else continue
+      now = hall.parties.get(table_name) else continue
+      expect_fair_deadline(was, now)
+      if not was.players.has(actor) and not now.players.has(actor) {
+        expect now.players == was.players and now.game?.giants == was.game?.giants
+        expect not now.players.any(name => hall.outboxes.has_output(name))
+      }
+    }
+  }
+}
