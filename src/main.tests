@@ -267,6 +267,55 @@ test "a player who stalls for ten minutes is unseated, and those who waited play
   })
 }
 
+test "each move starts a new ten minutes, and a thrower can fall asleep too" with scenarios {
+  with_server(() => {
+    _ = start_game(["ann", "bob", "cy"])
+    wait(9m)
+    draft_all(["ann", "bob", "cy"])
+    wait(9m)
+    dice = dice_after("You hold ", receive("ann"))
+    expect send("ann", "throw {dice} 3").ends_with("Waiting for bob to throw.\n")
+
+    wait(590s)
+    expect send("bob", "take 1").ends_with("Sorry, the draft is over, and it's time to throw.\n")
+    expect receive("ann") == ""
+    wait(15s)
+    expect receive("ann")
+      == "bob has fallen asleep.\nbob leaves the table.\nWaiting for cy to throw.\n"
+  })
+}
+
+test "players who stall at two tables are both unseated on time" with scenarios {
+  with_server(() => {
+    for name in ["cy", "di"] { _ = send(name, "{name}\njoin cove") }
+    seat(["ann", "bob"])
+    for name in ["bob", "di"] { _ = send(name, "start") }
+    wait(605s)
+    expect receive("bob").contains("bob wins!") and receive("di").contains("di wins!")
+  })
+}
+
+test "when players take a die, leave and hang up at once, the rest play on" with scenarios {
+  with_server(() => {
+    roll = dice_after("The roll: ", start_game(["ann", "bob", "cy", "di"]))
+    (die, rest) = (roll[..1], roll[2..])
+    _ = simulate(
+      only: [],
+      () => tasks.all(
+        () => send("ann", "take {die}\ntake {rest[..1]}"),
+        () => send("bob", "leave"),
+        () => close("cy"),
+      ),
+    )
+
+    expect send("di", "look").ends_with("""
+        ann (north-east): 0 points, holding {die}
+        di (north-west): 0 points
+      The roll: {rest}. Your turn: take DIE\n
+      """)
+  })
+}
+
 test "a player who stops reading doesn't delay the others, and is dropped" with scenarios {
   with_server(() => {
     die = dice_after("The roll: ", start_game(["ann", "bob", "cy"])).first_bytes(1)
