@@ -22,6 +22,11 @@ test "a die is a number from 1 to 6" {
 expect parse("throw 6 1 4 5") == :throw(Throw { strength: 6, angle: 1, spin: 4, spot: 5 })
 expect parse("preview 6 1 4 5") == :preview(Throw { strength: 6, angle: 1, spin: 4, spot: 5 })
 
+test "a preview with no spot compares the same dice from all five" {
+  throws = List.filled_by(5, i => Throw { strength: 6, angle: 1, spin: 4, spot: i + 1 })
+  expect parse("preview 6 1 4") == :compare(throws)
+}
+
 test "a throw needs three dice and a spot from 1 to 5" {
   numbers = each("", "1 2 3", "1 2 3 0", "1 2 3 6", "7 2 3 1", "1 2 3 4 5")
   expect parse("throw {numbers}") fails BadCommand { .. }

@@ -13,6 +13,31 @@ test "each hop and causeway is told with its points" {
     """)
 }
 
+// Turns a line such as "(1) hops 5 and rings the bell at E5: +1" into "E5*".
+fn shorten_hop(line: Str) -> Text {
+  place = line.cut_text(" at ").1 else return "aground"
+  mark = if line.contains("bell") { "*" } else if line.contains("island") { "#" } else { "" }
+  "{place.cut(':').0}{mark}"
+}
+
+test "a comparison gives the same cells and points as a full preview" (seed: u64, throw: Throw) {
+  (state, viewer) = (Game(["ann", "bob"], seed), each("ann", "bob"))
+  full = preview(state, viewer, throw)
+  path = full.lines().filter(line => line.contains(") hops ")).map(shorten_hop).join(" ")
+  points = (full.cut_text("That's ").1 else panic("the points are missing")).trim_suffix(".")
+  expect comparison(state, viewer, [throw]) == "  spot {throw.spot}: {points.pad_end(10)} {path}"
+}
+
+test "a preview numbers the viewer's own spots, and starts from the one that they chose" {
+  throw = Throw { strength: 1, angle: 1, spin: 4, spot: 2 }
+  expect preview(Game(["ann", "bob"], 1), "bob", throw).ends_with("""
+    K            sw  ^   .  (1)  .   .   ^   se
+                   ^   1   2   3   4   5   ^
+      (1) hops 1 and sinks at K2
+    That's 0 points.
+    """)
+}
+
 test "a tie is a shared win" {
   expect final_scores(Game(["ann", "bob"], 1)).contains("ann and bob share the win!")
 }
