@@ -288,6 +288,13 @@ pub fn Game.throw_stone(edit self, name: Str, throw: Throw) -> Outcome {
       }
   }
 
+  // The buoys that it rang move, and no others.
+  claim if succeeds {
+    @sea.buoys.size == old @sea.buoys.size and every index, buoy in old @sea.buoys {
+      (@sea.buoys[index] != buoy) == result.rung_buoys().has(buoy)
+    }
+  }
+
   // The thrower spends their dice and gains the throw's points, and no other giant changes.
   claim @giants.size == old @giants.size
   claim if succeeds {

@@ -23,6 +23,7 @@ pub fn Sea.new(edit rng: Rng) -> Sea {
 pub fn Sea.surface(self, cell: Cell) -> Surface {
   claim (result is :land) == not cell.is_at_sea()
   claim (result is :island(_)) == (cell.is_at_sea() and @stones.has(cell))
+  claim if result is :island(height) { height == @stones.count_of(cell) }
   claim (result is :buoy) == (cell.is_at_sea() and @buoys.has(cell) and not @stones.has(cell))
 
   if not cell.is_at_sea() { return :land }
