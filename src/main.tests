@@ -59,6 +59,19 @@ test "a line over the limit closes the connection" with scenarios {
   })
 }
 
+test "ten silent minutes close a connection before a name, or partway through a line"
+    with scenarios {
+  sent = each("", "ann\nhel")
+  with_server(() => {
+    _ = write_bytes("slow", sent, 1s)
+    wait(590s)
+    expect not write_bytes("slow", "", 1s).is_closed()
+    wait(20s)
+    expect write_bytes("slow", "", 1s).is_closed()
+    enter("ann")
+  })
+}
+
 test "a shutdown tells the players, and doesn't wait for them" with scenarios {
   with_server(() => {
     enter("ann")
@@ -232,6 +245,13 @@ test "everyone at the table sees the thrower's path, and the scores add up to wh
       expect standings.lines()
         .any(line => line.starts_with("  {name} (") and line.contains(": {score} point"))
     }
+  })
+}
+
+test "a seed gives the sea that README.md shows" with scenarios {
+  scenarios.run(main, settings: ["--listen", "127.0.0.1:8090", "--seed", "7"], () => {
+    _ = start_game(["ann", "bob"])
+    expect send("ann", "preview 5 1 1").contains("  spot 4: 3 points   E5* G8* E10 aground\n")
   })
 }
 

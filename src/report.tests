@@ -41,3 +41,21 @@ test "a preview numbers the viewer's own spots, and starts from the one that the
 test "a tie is a shared win" {
   expect final_scores(Game(["ann", "bob"], 1)).contains("ann and bob share the win!")
 }
+
+test "the final scores name the winner, and are listed from the highest" {
+  var state = Game(["ann", "bob"], 1)
+  while state.mover() is some(next) {
+    mover = copy next
+    if state.phase is :drafting {
+      state.draft(mover.name, state.roll[0])
+    } else {
+      (strength, angle, spin) = (mover.hand[2], mover.hand[0], mover.hand[1])
+      _ = state.throw_stone(mover.name, Throw { strength, angle, spin, spot: 3 })
+    }
+  }
+
+  lead = state.giant("ann").score - state.giant("bob").score
+  winner = if lead > 0 { "ann" } else { "bob" }
+  expect lead != 0
+  expect final_scores(state).starts_with("\nThe game is over: {winner} wins!\n  {winner} (")
+}
