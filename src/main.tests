@@ -255,6 +255,17 @@ test "a seed gives the sea that README.md shows" with scenarios {
   })
 }
 
+test "with no seed, a restarted server has a different first game" with scenarios {
+  settings: List<Text> = ["--listen", "127.0.0.1:8090"]
+  scenarios.run(main, settings: settings, () => {
+    opening = start_game(["ann", "bob"])
+    for name in ["ann", "bob"] { close(name) }
+    send_sigterm()
+    scenarios.start(settings)
+    expect start_game(["ann", "bob"]) != opening
+  })
+}
+
 test "a preview is private, changes nothing, and may be out of turn" with scenarios {
   with_server(() => {
     _ = start_game(["ann", "bob"])
