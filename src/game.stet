@@ -295,6 +295,9 @@ pub fn Game.winners(self) -> List<Giant> {
 
 // Moves on to the next phase, if everyone has finished this one.
 fn Game.advance(edit self) {
+  // No move is skipped or added.
+  claim if old @giants.size >= 2 { @moves_left() == (old self).moves_left() }
+
   if @giants.size < min_giants {
     @phase = :over
   } else if @phase is :drafting and @giants.all(giant => giant.hand.size == hand_size) {
