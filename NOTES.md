@@ -21,14 +21,14 @@
 The rules of play, with their numbers, are what the `rules` command prints (src/help.stet). Besides those:
 
 - Two giants play 12 rounds, three play 9, four play 8 and five play 5, so that each leads equally often. The lead passes on each round, and the draft and the throws go in the same order.
-- A roll has three dice for each giant, and one spare.
+- A roll has three fair six-sided dice for each giant who is still in the game, and one spare.
 - Shores are given out clockwise, in the order that the players sat down.
 - The sea has 85 cells. It starts with 12 islands and 6 buoys, none of them next to a shore.
 - The six headlands belong to no shore, so the shortest causeway takes three islands. A shore counts whether or not a giant stands on it.
 - A cell's name is its row's letter, and its place among that row's sea cells from the west.
 - A stone flies over whatever lies between its bounces. If it runs aground, it keeps the bells that it has rung. If it comes down on one buoy twice, it scores both times.
 - Giants who tie for the highest score share the win.
-- A player who leaves, hangs up or falls asleep is out of that game, with their dice and score. Their islands stay, and the current turn gets a fresh ten minutes. The last giant left wins.
+- A player who leaves, hangs up or falls asleep is out of that game, with their dice and score. Their islands stay, the others keep their shores, dice and scores, the number of rounds doesn't change, and the current turn gets a fresh ten minutes. The last giant left wins.
 - Anyone at a table may start its game, and nobody can join while it's under way. Afterward the players stay seated. A plain `join` goes to the table "fjord".
 - A player's or a table's name is 1 to 16 ASCII letters or digits. Case is ignored in names and commands.
 - `tables` lists the first 50 by name, and counts the rest.

@@ -53,21 +53,41 @@ That's 3 points.
 
 ## What's proved
 
-These hold for every sea and every throw, in calls that don't panic.
+These hold for every sea, throw and game, in calls that don't panic.
 
-- The first hop covers as many cells as the strength die shows, each later hop covers fewer than the one before, and every throw ends within six hops.
-- A throw has the same hops, bells and causeways as its preview on the same sea.
-- A causeway that a throw counts is a chain of islands with no gap, from one shore's beach to another's. Every pair of shores that a stone newly joins is counted, once, and a pair that was already joined isn't.
-- A throw's points go to the thrower, and no other score changes.
-- A throw adds just its own stone to the sea, or none if it runs aground. Drafting and leaving don't change the sea.
-- A move is accepted exactly when it comes from the giant whose turn it is, in the right phase, with a die that's in the roll or the three that they hold. A drafted die leaves the roll, and a refused move changes nothing.
-- No two giants share a shore.
+**A throw**
 
-## What's only tested
+- The first hop covers as many cells as the strength die shows, each later hop covers fewer than the one before, and every throw ends within six hops, aground or with a hop of one cell. How much the hops shrink, and which way they curve or glance, is only tested.
+- A throw has the same hops, bells and causeways as its preview on the same sea, and both start from that giant's own shore. Any path that's drawn for the table after a throw is that throw's. The drawing itself, and that everyone is sent it, are only tested.
+- A throw adds just its own stone to the sea, where its last hop came down, or none if it runs aground. It moves the buoys that it rang, and no others. Nothing else changes a game's sea.
 
-- The exact shrinking, curving and glancing, where the stone comes to rest, the number of points, and the drifting of buoys.
-- Whose turn it is, that a game starts with two to five giants, and that it reaches its end, whoever leaves.
-- Everything that players type and read, including that a throw prints just what its preview did.
-- Names and tables, players who act at once, stall or stop reading, and shutting down. These run on a simulated network, and test/run.stet plays 60 full tables at once on the built server.
+**Scoring**
 
-A panic in a command ends only that player's connection, and the command has no effect.
+- A causeway that a throw counts is a chain of islands with no gap, from one shore's beach to another's. Every pair of shores that a stone newly joins is counted, once, and a pair that was already joined isn't. That the search for a chain ends, and finds the shortest, is only tested.
+- A bell is worth the number of its hop, and a causeway 3, 5 or 7, by how far apart its shores are. A throw is worth their sum.
+- The thrower gains those points and spends their dice, and no other score or hand changes. Drafting changes no score.
+- When a giant leaves, the others keep their shores, dice and scores.
+- The winners are just the giants with the highest score.
+
+**Turns**
+
+- Giants are seated clockwise, spread as evenly as six shores allow, and no two ever share a shore.
+- Two, three, four and five giants get 12, 9, 8 and 5 rounds. Each round's roll has three dice for each giant who is still there, and one spare. That the dice are fair is only tested.
+- The draft and the throws go around in the same order, and the lead passes on each round.
+- A move is accepted exactly when it comes from the giant whose turn it is, in the right phase, with a die that's in the roll or the three that they hold. A drafted die goes from the roll to that giant's hand, and a refused move changes nothing.
+- Until a game is over, somebody has a legal move. Each move leaves exactly one fewer to make, and a giant's leaving neither adds to the others' moves nor takes from them, unless it leaves one giant, which ends the game. That a player who won't move is unseated is only tested.
+
+These proofs are about one game, and know a giant by name. That names are unique, and that each command reaches its sender's game, is only tested.
+
+## What else is only tested
+
+- Where the beaches are, the starting islands and buoys, and that two buoys never share a cell.
+- Everything that players type and read, including that a throw prints just what its preview did, and that the comparison of five spots agrees with the full previews.
+- Names and tables, under random commands: a table's players are its game's giants, and nothing that's done at one table reaches another.
+- Players who act at once, stall or stop reading, and shutting down. These run on a simulated network, and test/run.stet plays 60 full tables at once on the built server.
+
+## What's checked as it runs
+
+Each new game checks that it has two to five giants. That the hall turns away a lone start or a sixth player before then is only tested.
+
+The server isn't proved free of panics. A panic in a command ends only that player's connection, and the command has no effect.
