@@ -173,6 +173,14 @@ test "when the leader leaves, the next giant still leads the next round" {
   expect game.mover_name() == "bob"
 }
 
+test "when the leader leaves without a pick, the next giant leads that round and not the next" {
+  var game = Game(everyone[..3], 1), rng = random.new(1)
+  game.withdraw("ann")
+  expect game.mover_name() == "bob"
+  while game.round == 1 { game.make_any_move(edit rng) }
+  expect game.mover_name() == "cy"
+}
+
 test "giants who tie for the highest score all win" {
   var game = Game(everyone[..3], 1)
   game.giants[0].score = 4
