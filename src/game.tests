@@ -181,6 +181,29 @@ test "when the leader leaves without a pick, the next giant leads that round and
   expect game.mover_name() == "cy"
 }
 
+// The shore of the first giant that a clockwise walk from this shore comes to.
+fn Game.shore_after(self, shore: Shore) -> Shore? {
+  @giants.min_by(giant => (Int(giant.shore) - Int(shore) - 1).floor_mod(6))?.shore
+}
+
+test "the first pick passes clockwise each round, whoever leaves and whenever" (seed: u64) {
+  var game = Game(everyone, seed), rng = random.new(seed), first_picks = List<Shore>()
+  while game.mover()?.shore is some(shore) {
+    is_first_pick = first_picks.size < game.round
+    if rng.below(if is_first_pick { 3 } else { 30 }) == 0 {
+      game.withdraw(game.giants[rng.below(game.giants.size)].name)
+      continue
+    }
+
+    if is_first_pick {
+      if first_picks.last() is some(previous) { expect game.shore_after(previous) == shore }
+      first_picks.push(shore)
+    }
+
+    game.make_any_move(edit rng)
+  }
+}
+
 test "giants who tie for the highest score all win" {
   var game = Game(everyone[..3], 1)
   game.giants[0].score = 4
