@@ -20,7 +20,7 @@
 
 The rules of play, with their numbers, are what the `rules` command prints (src/help.stet). Besides those:
 
-- Two giants play 12 rounds, three play 9, four play 8 and five play 5, so that each leads equally often. The lead passes on each round, and the draft and the throws go in the same order.
+- Two giants play 12 rounds, three play 9, four play 8 and five play 5, so that each leads equally often. A round's leader is whoever takes its first die. The lead passes clockwise from them each round, and the draft and the throws go in the same order.
 - A roll has three fair six-sided dice for each giant who is still in the game, and one spare.
 - Shores are given out clockwise, in the order that the players sat down.
 - The sea has 85 cells. It starts with 12 islands and 6 buoys, none of them next to a shore.

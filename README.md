@@ -73,7 +73,7 @@ These hold for every sea, throw and game, in calls that don't panic.
 
 - Giants are seated clockwise, spread as evenly as six shores allow, and no two ever share a shore.
 - Two, three, four and five giants get 12, 9, 8 and 5 rounds. Each round's roll has three dice for each giant who is still there, and one spare. That the dice are fair is only tested.
-- The draft and the throws go around in the same order, and the lead passes on each round.
+- The draft and the throws go around in the same order, and the lead passes on each round. Whoever takes a round's first die never starts the next round, even if others leave.
 - A move is accepted exactly when it comes from the giant whose turn it is, in the right phase, with a die that's in the roll or the three that they hold. A drafted die goes from the roll to that giant's hand, and a refused move changes nothing.
 - Until a game is over, somebody has a legal move. Each move leaves exactly one fewer to make, and a giant's leaving neither adds to the others' moves nor takes from them, unless it leaves one giant, which ends the game. That a player who won't move is unseated is only tested.
 

@@ -31,7 +31,7 @@ pub type Game {
   pub readonly phase: Phase = :drafting,
   pub readonly round: Int = 1,
   pub readonly last_round: Int,
-  leader: Shore,  // where this round's first pick was made from
+  leader: Shore? = none,  // where this round's first pick was made from, once it has been
   rng: Rng,
 }
   // No two giants share a shore.
@@ -54,6 +54,15 @@ pub type Game {
 
   // The order of play changes only with the round, when the lead passes to the next giant.
   claim every pub method except [withdraw] { @follows_order_of(old self, old @giants) }
+
+  // A round keeps its leader, who never starts the next one too.
+  claim every pub method except [draft] {
+    if @round == old @round {
+      @leader == old @leader
+    } else {
+      @giants.first()?.shore != old @leader
+    }
+  }
 
 // The giants are spread around the sea as evenly as they can be.
 fn shores_for(giant_count: Int) -> List<Shore> {
@@ -84,6 +93,8 @@ table rounds_for(giant_count: Int) -> Int {
 
 // There's one spare die, so that even the last pick is a choice.
 fn roll_dice(giant_count: Size, edit rng: Rng) -> List<Die> {
+  claim result.size == 3 * giant_count + 1
+
   var roll = List<Die>()
   for _ in 0..giant_count * hand_size + 1 { roll.push(rng.between(1, 6)) }
   roll.sorted()
@@ -97,7 +108,6 @@ pub fn Game.new(names: [Text], seed: u64) -> Game {
   }
 
   claim result.round == 1 and result.is_at_start_of_round() and result.is_in_order()
-  claim result.leader == result.giants[0].shore
 
   // The rounds can be shared out equally among the leaders.
   claim result.last_round % names.size == 0
@@ -108,7 +118,7 @@ pub fn Game.new(names: [Text], seed: u64) -> Game {
   giants = List.filled_by(names.size, seat => Giant { name: names[seat], shore: shores[seat] })
   sea = Sea(edit rng)
   roll = roll_dice(names.size, edit rng)
-  Game { sea, giants, roll, last_round: rounds_for(names.size), leader: shores[0], rng }
+  Game { sea, giants, roll, last_round: rounds_for(names.size), rng }
 }
 
 fn Game.seat_to_move(self) -> Size? {
@@ -165,6 +175,11 @@ pub fn Game.draft(edit self, name: Str, die: Die) {
 
   claim if succeeds and (old self).is_in_order() { @moves_left() == (old self).moves_left() - 1 }
 
+  // Whoever makes a round's first pick is its leader.
+  claim if succeeds {
+    @leader == if old @leader is none { (old self).mover()?.shore } else { old @leader }
+  }
+
   // The turn passes to the next giant, and from the last back to the first.
   claim if succeeds and (old self).is_in_order() and (old self).seat_to_move() is some(seat) {
     @seat_to_move() == if seat + 1 < @giants.size { seat + 1 } else { 0 }
@@ -181,6 +196,7 @@ pub fn Game.draft(edit self, name: Str, die: Die) {
     }
   }
 
+  if @leader is none { @leader = @giants[seat].shore }
   @giants[seat].hand.push(@roll.remove(at))
   @advance()
 }
@@ -310,7 +326,7 @@ fn Game.advance(edit self) {
 fn Game.begin_next_round(edit self) {
   // If the leader has left, the next giant is already at the front.
   if @giants[0].shore == @leader { @giants.push(@giants.remove(0)) }
-  @leader = @giants[0].shore
+  @leader = none
   @round += 1
   @roll = roll_dice(@giants.size, edit @rng)
   @phase = :drafting

@@ -62,15 +62,14 @@ pub proof fn is_never_stuck(game: Game) {
 spec fn Game.follows_order_of(self, before: Game, stayers: [Giant]) -> Bool {
   is_new_round = @round != before.round
   shift = if is_new_round and stayers.first()?.shore == before.leader { 1 } else { 0 }
-  @giants.size == stayers.size
-    and (if is_new_round { @giants.first()?.shore == @leader } else { @leader == before.leader })
-    and every seat, giant in @giants {
-      giant.shore == stayers[if seat + shift < stayers.size { seat + shift } else { 0 }].shore
-    }
+  @giants.size == stayers.size and every seat, giant in @giants {
+    giant.shore == stayers[if seat + shift < stayers.size { seat + shift } else { 0 }].shore
+  }
 }
 
 spec fn Game.is_at_start_of_round(self) -> Bool {
   @phase is :drafting
+    and @leader is none
     and @roll.size == 3 * @giants.size + 1
     and every giant in @giants { giant.hand.is_empty() }
 }
