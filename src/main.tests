@@ -357,3 +357,16 @@ test "a player who stops reading doesn't delay the others, and is dropped" with 
     expect receive("ann").starts_with("cy leaves the table.\n")
   })
 }
+
+test "a stranger who keeps coming and going can't get a waiting player disconnected"
+    with scenarios {
+  with_server(() => {
+    seat(["ann"])
+    enter("pest")
+    for _ in 0..4 { _ = send("pest", "join\nleave\n".repeat(500)) }
+    expect not write_bytes("ann", "", 1s).is_closed()
+
+    wait(1s)
+    expect send("bob", "bob\njoin").contains("At fjord: ann, bob.")
+  })
+}
