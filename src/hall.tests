@@ -70,3 +70,36 @@ test "whatever players do, seats and games agree, and other tables are left alon
     }
   }
 }
+
+fn Hall.pester(edit self, edit tx: Tx, name: Str, edit rng: Rng) {
+  match rng.below(5) {
+    0 => {
+      @exit(edit tx, name)
+      expect @enter(edit tx, name)
+    }
+    1 => @obey(edit tx, name, :leave)
+    2 => @obey(edit tx, name, :join("fjord"))
+    3 => @obey(edit tx, name, :start)
+    else => @act_at_random(edit tx, name, edit rng)
+  }
+}
+
+test "whatever the others do, a player who reads 4 KB a second never falls far behind" (seed: u64) {
+  var hall = Hall { seeds: random.new(seed) }, tx = Tx.for_test(), rng = random.new(seed)
+  for name in guests { expect hall.enter(edit tx, name) }
+  hall.obey(edit tx, "ann", :join("fjord"))
+
+  pest_count = rng.between(1, guests.size - 1)
+  var unread = 0
+  for _ in 0..20 {
+    for _ in 0..100 {
+      hall.pester(edit tx, guests[rng.between(1, pest_count)], edit rng) catch _ {}
+    }
+
+    unread += hall.outboxes.collect("ann").text.size
+    expect unread < 32_000
+
+    _ = tasks.sleep(250ms)
+    unread = max(unread - 1000, 0)
+  }
+}
