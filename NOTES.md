@@ -15,6 +15,7 @@
 5. A stone stays where it sank, and no island appears or vanishes in any other way.
 6. A game starts with two to five giants, and no two ever share a shore.
 7. A player who leaves, stalls or stops reading can't hold up my game for good.
+8. While I keep reading, nothing that other players type gets me disconnected.
 
 ## Other rules
 
@@ -30,6 +31,7 @@ The rules of play, with their numbers, are what the `rules` command prints (src/
 - Giants who tie for the highest score share the win.
 - A player who leaves, hangs up or falls asleep is out of that game, with their dice and score. Their islands stay, the others keep their shores, dice and scores, the number of rounds doesn't change, and the current turn gets a fresh ten minutes. The last giant left wins.
 - Anyone at a table may start its game, and nobody can join while it's under way. Afterward the players stay seated. A plain `join` goes to the table "fjord".
+- A table lets 20 players sit down in a burst, and then one a second. A `join` beyond that is refused, with advice to try again.
 - A player's or a table's name is 1 to 16 ASCII letters or digits. Case is ignored in names and commands.
 - `tables` lists the first 50 by name, and counts the rest.
 - A connection is closed after an invalid name, a line of over 256 bytes, or ten silent minutes before a name or partway through a line. So is one that falls 64 KB behind, or leaves the server unable to write for a minute.

@@ -84,7 +84,7 @@ These proofs are about one game, and know a giant by name. That names are unique
 - Where the beaches are, the starting islands and buoys, and that two buoys never share a cell.
 - Everything that players type and read, including that a throw prints just what its preview did, and that the comparison of five spots agrees with the full previews.
 - Names and tables, under random commands: a table's players are its game's giants, and nothing that's done at one table reaches another.
-- Players who act at once, stall or stop reading, and shutting down. These run on a simulated network, and test/run.stet plays 60 full tables at once on the built server.
+- Players who act at once, stall, stop reading or flood a table, and shutting down. These run on a simulated network, and test/run.stet plays 60 full tables at once on the built server.
 
 ## What's checked as it runs
 

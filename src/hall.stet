@@ -1,6 +1,7 @@
 // The state that all connections share: who is here, and the tables where they play. A change runs
 // on a draft, so if it fails or panics, the hall stays as it was and nobody is told anything.
 import random { Rng }
+import rate_limit { Bucket, BucketLimit }
 import shared_state { SharedState, Table, Tx, Visitor }
 import tasks
 import ./command { Command }
@@ -13,11 +14,20 @@ import ./report
 const max_tables_listed = 50
 const turn_limit = 10m
 
+// A game waits for each of its players, so only new arrivals can keep a table's news coming. This
+// keeps that news too slow to fill a reader's outbox.
+const arrival_limit = BucketLimit { n: 1, per: 1s, burst: 20 }
+
 pub shared port SharedHall = SharedState<Hall>
 
 // The players at one table, in the order that they sat down. While they have a game, they are its
 // giants.
-data Party { players: List<Text> = [], game: Game? = none, turn_deadline: MonotonicTime? = none }
+data Party {
+  players: List<Text> = [],
+  game: Game? = none,
+  turn_deadline: MonotonicTime? = none,
+  arrivals: Bucket,
+}
 
 pub type Hall {
   pub outboxes: Outboxes = Outboxes(),
@@ -31,6 +41,7 @@ pub table Refusal  | reason: Str {
   not_seated       | "you aren't at a table. Try: join"
   table_is_full    | "that table is full. Try: join TABLE, with another name"
   table_is_playing | "that table has begun its game. Try: join TABLE, with another name"
+  table_is_busy    | "too many have just come and gone at that table. Try again in a second."
   game_in_progress | "the game has already begun."
   too_few_players  | "a game needs at least two giants."
   no_game          | "the game hasn't begun. Try: start"
@@ -101,8 +112,11 @@ fn Hall.tell_table(edit self, edit tx: Tx, table_name: Str, message: Str) {
 
 fn Hall.join(edit self, edit tx: Tx, name: Str, table_name: Str) {
   if @table_of.has(name) { fail Refusal.already_seated }
-  edit party = @parties.get_or_insert(table_name, Party {})
+  now = Clock.monotonic()
+  edit party =
+    @parties.get_or_insert(table_name, Party { arrivals: Bucket.full(arrival_limit, now) })
   if party.refusal_to_join() is some(refusal) { fail refusal }
+  if party.arrivals.try_take(arrival_limit, now) is :wait(_) { fail Refusal.table_is_busy }
 
   party.players.push(name)
   hint = if party.players.size < min_giants {
@@ -197,7 +211,8 @@ fn Hall.announce_turn(edit self, edit tx: Tx, table_name: Str) {
   }
 
   if current.phase is :over {
-    party = Party { players: party.players }
+    party.game = none
+    party.turn_deadline = none
   } else {
     party.turn_deadline = Clock.monotonic() + turn_limit
   }

@@ -370,3 +370,18 @@ test "a stranger who keeps coming and going can't get a waiting player disconnec
     expect send("bob", "bob\njoin").contains("At fjord: ann, bob.")
   })
 }
+
+test "a table seats 20 arrivals at once, and then one a second" with scenarios {
+  with_server(() => {
+    seat(["ann"])
+    enter("bob")
+    wait(1m)
+    replies = send("bob", "join\nleave\n".repeat(20) + "join")
+    expect replies.count("bob sits down") == 20
+    expect replies.ends_with("at that table. Try again in a second.\n")
+    expect send("bob", "join cove\nleave").starts_with("bob sits down.")
+
+    wait(1s)
+    expect send("bob", "join\nleave\njoin").count("bob sits down") == 1
+  })
+}
