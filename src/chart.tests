@@ -25,3 +25,10 @@ test "a chart shows the sea, the giants and a stone's path" {
                    ^   1   2   3   4   5   ^
     """
 }
+
+test "a cell where the stone comes down twice shows both hops" {
+  sea = Sea { stones: List.filled(3, Cell { q: 0, r: -1 }) }
+  hops = flight.plot(sea, :south, flight.Throw { strength: 4, angle: 1, spin: 3, spot: 3 })
+  expect hops[0].cell == hops[3].cell
+  expect Chart { sea, viewer: :south, giants: [], hops }.draw().contains(" 1+4 ")
+}
