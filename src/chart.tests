@@ -1,3 +1,5 @@
+import random
+
 expect cell_name(Cell { q: 1, r: -5 }) == "A1"
 expect cell_name(grid.middle) == "F5"
 expect Set.of(grid.sea_cells().map(cell_name)).size == 85
@@ -31,4 +33,19 @@ test "a cell where the stone comes down twice shows both hops" {
   hops = flight.plot(sea, :south, flight.Throw { strength: 4, angle: 1, spin: 3, spot: 3 })
   expect hops[0].cell == hops[3].cell
   expect Chart { sea, viewer: :south, giants: [], hops }.draw().contains(" 1+4 ")
+}
+
+test "every hop that comes down on the chart has its number there, once" (seed: u64, shore: Shore) {
+  var rng = random.new(seed)
+  cells = grid.sea_cells()
+  sea = Sea { stones: List.filled_by(120, _ => cells[rng.below(cells.size)]) }
+  for _ in 0..50 {
+    (strength, angle, spin) = (rng.between(1, 6), rng.between(1, 6), rng.between(1, 6))
+    hops = flight.plot(sea, shore, flight.Throw { strength, angle, spin, spot: rng.between(1, 5) })
+    drawn = Chart { sea, viewer: shore, giants: [], hops }.draw()
+    marks = drawn.words().filter(mark => mark.has('(') or mark.has('+')).join(" ")
+    for index, hop in hops {
+      expect marks.count("{index + 1}") == Int(grid.distance(hop.cell, grid.middle) <= 6)
+    }
+  }
 }
