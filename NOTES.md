@@ -28,6 +28,7 @@ The rules of play, with their numbers, are what the `rules` command prints (src/
 - The six headlands belong to no shore, so the shortest causeway takes three islands. A shore counts whether or not a giant stands on it.
 - A cell's name is its row's letter, and its place among that row's sea cells from the west.
 - A stone flies over whatever lies between its bounces. If it runs aground, it keeps the bells that it has rung. If it comes down on one buoy twice, it scores both times.
+- On a chart, a cell where the stone comes down twice has both hops' numbers, as in `1+4`. A hop that lands beyond the beaches is off the chart, and is only listed below it.
 - Giants who tie for the highest score share the win.
 - A player who leaves, hangs up or falls asleep is out of that game, with their dice and score. Their islands stay, the others keep their shores, dice and scores, the number of rounds doesn't change, and the current turn gets a fresh ten minutes. The last giant left wins.
 - Anyone at a table may start its game, and nobody can join while it's under way. Afterward the players stay seated. A plain `join` goes to the table "fjord".

@@ -41,7 +41,19 @@ fn Chart.draw_row(self, r: Int) -> Text {
 }
 
 fn Chart.symbol(self, cell: Cell) -> Text {
-  if @hops.find_last_where(hop => hop.cell == cell) is some(index) { return "({index + 1})" }
+  var numbers = List<Text>()
+  for index, hop in @hops {
+    if hop.cell == cell { numbers.push("{index + 1}") }
+  }
+
+  match numbers {
+    [] => @surface_symbol(cell)
+    [number] => "({number})"
+    else => numbers.join("+")
+  }
+}
+
+fn Chart.surface_symbol(self, cell: Cell) -> Text {
   match @sea.surface(cell) {
     :water => " ."
     :buoy => " *"
