@@ -128,6 +128,18 @@ test "each round has a new roll, of three dice for each giant who is left and on
   expect game.roll.size == 13
 }
 
+// Nothing but the rolls draws random numbers here, since there's no buoy to drift.
+test "no round repeats an earlier roll" {
+  var game = Game { ..Game(everyone, 1), sea: Sea {} }, rng = random.new(1)
+  var rolls = Set<List<Die>>()
+  while game.phase is not :over {
+    if game.roll.size == 16 { rolls.add(game.roll) }
+    game.make_any_move(edit rng)
+  }
+
+  expect rolls.size == 5
+}
+
 test "a game reaches its end, whoever leaves and whenever" (seed: u64) {
   var game = Game(everyone, seed), rng = random.new(seed)
   while game.phase is not :over {

@@ -266,6 +266,17 @@ test "with no seed, a restarted server has a different first game" with scenario
   })
 }
 
+test "the next game on one server has a new sea and roll" with scenarios {
+  with_server(() => {
+    first = start_game(["ann", "bob"])
+    _ = send("bob", "leave\njoin")
+    _ = receive("ann")
+    second = send("ann", "start")
+    expect second.cut_text("The roll").0 != first.cut_text("The roll").0
+    expect dice_after("The roll: ", second) != dice_after("The roll: ", first)
+  })
+}
+
 test "a preview is private, changes nothing, and may be out of turn" with scenarios {
   with_server(() => {
     _ = start_game(["ann", "bob"])

@@ -25,6 +25,16 @@ test "rung buoys drift to open water, and the others stay" (seed: Int) {
   expect sea.buoys[2..] == before.buoys[2..]
 }
 
+test "a buoy may drift to any open cell" {
+  var rng = random.new(1), sea = Sea { buoys: [grid.middle] }, visited = Set<Cell>()
+  for _ in 0..1000 {
+    sea.drift_buoys(sea.buoys, edit rng)
+    visited.add(sea.buoys[0])
+  }
+
+  expect visited.size == 85
+}
+
 test "in a crowded sea, buoys drift to the last open cells, one to each" (seed: Int) {
   var rng = random.new(seed)
   cells = grid.sea_cells()
