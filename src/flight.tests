@@ -35,6 +35,12 @@ test "a taller island turns the stone further, toward its spin" {
   expect cells(from_south(sea, 4, 6, spin)) == [(-1, 2), end]
 }
 
+test "a glance adds to the spin's own curve" {
+  (height, spin, end) = each([(1, 1, (-2, 3)), (1, 6, (-1, 3)), (3, 1, (0, 2)), (3, 6, (-2, 2))])
+  sea = Sea { stones: List.filled(height, Cell { q: -1, r: 2 }) }
+  expect cells(from_south(sea, 4, 6, spin)) == [(-1, 2), end]
+}
+
 test "a stone flies over islands, and a buoy doesn't turn it" {
   sea = Sea { stones: [Cell { q: -2, r: 4 }], buoys: [Cell { q: -1, r: 2 }] }
   hops = from_south(sea, 4, 3, 4)
