@@ -248,6 +248,17 @@ test "everyone at the table sees the thrower's path, and the scores add up to wh
   })
 }
 
+test "an onlooker's chart of a throw numbers their own spots" with scenarios {
+  with_server(() => {
+    _ = start_game(["ann", "bob"])
+    draft_all(["ann", "bob"])
+    _ = send("ann", "throw {dice_after("You hold ", receive("ann"))} 3")
+    shown = receive("bob").cut_text("That's").0
+    expect shown.contains("^   n   n   @   n   n   ^")
+      and shown.contains("^   1   2   3   4   5   ^")
+  })
+}
+
 test "a seed gives the sea that README.md shows" with scenarios {
   scenarios.run(main, settings: ["--listen", "127.0.0.1:8090", "--seed", "7"], () => {
     _ = start_game(["ann", "bob"])

@@ -13,6 +13,12 @@ test "each hop and causeway is told with its points" {
     """)
 }
 
+test "a stone that ends on an island is said to pile onto it" {
+  waters = Sea { stones: [Cell { q: 4, r: -5 }] }
+  thrown = Outcome(waters, :north, Throw { strength: 1, angle: 1, spin: 4, spot: 1 })
+  expect plotted(Game(["ann", "bob"], 1), "ann", thrown).contains("piles onto the island at A4\n")
+}
+
 // Turns a line such as "(1) hops 5 and rings the bell at E5: +1" into "E5*".
 fn shorten_hop(line: Str) -> Text {
   place = line.cut_text(" at ").1 else return "aground"
@@ -42,17 +48,31 @@ test "a tie is a shared win" {
   expect final_scores(Game(["ann", "bob"], 1)).contains("ann and bob share the win!")
 }
 
+fn make_next_move(edit state: Game) {
+  mover = copy (state.mover() else panic("the game is over"))
+  if state.phase is :drafting {
+    state.draft(mover.name, state.roll[0])
+  } else {
+    (strength, angle, spin) = (mover.hand[2], mover.hand[0], mover.hand[1])
+    _ = state.throw_stone(mover.name, Throw { strength, angle, spin, spot: 3 })
+  }
+}
+
+test "a giant who is about to throw is shown the sea as it is now, with everyone on it" {
+  var state = Game(["ann", "bob"], 1)
+  while state.mover() is some(mover) {
+    if state.phase is :throwing {
+      drawn = Chart { sea: state.sea, viewer: mover.shore, giants: [:north, :south] }.draw()
+      expect next_turn(state, mover.name).contains(drawn)
+    }
+
+    make_next_move(edit state)
+  }
+}
+
 test "the final scores name the winner, and are listed from the highest" {
   var state = Game(["ann", "bob"], 1)
-  while state.mover() is some(next) {
-    mover = copy next
-    if state.phase is :drafting {
-      state.draft(mover.name, state.roll[0])
-    } else {
-      (strength, angle, spin) = (mover.hand[2], mover.hand[0], mover.hand[1])
-      _ = state.throw_stone(mover.name, Throw { strength, angle, spin, spot: 3 })
-    }
-  }
+  while state.phase is not :over { make_next_move(edit state) }
 
   lead = state.giant("ann").score - state.giant("bob").score
   winner = if lead > 0 { "ann" } else { "bob" }
