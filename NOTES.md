@@ -5,6 +5,9 @@
 - **What shape is the sea?** Five giants need five shores, so it is a hexagon of hexagonal cells, with six shores that are all alike. That also settles what a gap is, since no two cells meet only at a corner.
 - **Does "angle" aim the stone?** It's read as the tilt of the stone, which sets how quickly the hops shrink. A giant aims by choosing a spot on their shore, and by spin.
 - **Whose causeway is it?** Islands belong to nobody. Whoever sinks the stone that closes the gap scores, whichever two shores it joins.
+- **Should a game's length change when a giant leaves?** It doesn't, so the rest may not lead equally often. If one of three leaves at once, the other two lead five rounds and four. The rounds that are left could be recounted instead.
+- **May a player who loses their connection come back?** They can't: they're out of the game at once, even after their last throw, and anyone may take their name. Keeping their place would take a password or a token.
+- **May a player wait at a table forever?** Only a turn has a time limit, so five silent players can keep a table full, even "fjord", and silent players who have given a name keep their connections when the server is full. They could be timed out, but so would someone who's waiting for friends.
 
 ## Rules that must always hold
 
@@ -15,7 +18,7 @@
 5. A stone stays where it sank, and no island appears or vanishes in any other way.
 6. A game starts with two to five giants, and no two ever share a shore.
 7. A player who leaves, stalls or stops reading can't hold up my game for good.
-8. While I keep reading, nothing that other players type gets me disconnected.
+8. If I can read 4 KB a second, nothing that other players type gets me disconnected.
 
 ## Other rules
 
