@@ -35,6 +35,13 @@ test "a cell where the stone comes down twice shows both hops" {
   expect Chart { sea, viewer: :south, giants: [], hops }.draw().contains(" 1+4 ")
 }
 
+test "a pile of any height stays apart from the hop that's drawn next to it" {
+  height = each(2..=33)  // A game has at most 32 throws.
+  sea = Sea { stones: List.filled(height, Cell { q: -2, r: 2 }) }
+  hops = flight.plot(sea, :south, flight.Throw { strength: 4, angle: 3, spin: 4, spot: 3 })
+  expect Chart { sea, viewer: :south, giants: [], hops }.draw().contains(" #{height} (1) ")
+}
+
 test "every hop that comes down on the chart has its number there, once" (seed: u64, shore: Shore) {
   var rng = random.new(seed)
   cells = grid.sea_cells()
