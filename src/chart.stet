@@ -58,7 +58,7 @@ fn Chart.surface_symbol(self, cell: Cell) -> Text {
     :water => " ."
     :buoy => " *"
     :island(1) => " #"
-    :island(height) => " #{height}"
+    :island(height) => "#{height}".pad_start(3)
     :land => @land_symbol(cell)
   }
 }
