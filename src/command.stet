@@ -12,6 +12,7 @@ pub type Command =
   | leave
   | start
   | look
+  | hint
   | draft(Die)
   | preview(Throw)
   | compare(List<Throw>)
@@ -32,6 +33,7 @@ pub fn parse(line: Str) -> Command {
     ["leave"] => :leave
     ["start"] => :start
     ["look"] => :look
+    ["hint"] => :hint
     ["take", die] => :draft(parse_die(die))
     ["take", ..] => fail BadCommand { advice: "name one die by its number, as in: take 4" }
     ["preview", strength, angle, spin] =>

@@ -6,7 +6,7 @@ import shared_state { SharedState, Table, Tx, Visitor }
 import tasks
 import ./command { Command }
 import ./flight { Die, Throw }
-import ./game { Game, max_giants, min_giants }
+import ./game { Game, IllegalMove, max_giants, min_giants }
 import ./help
 import ./outboxes { Outboxes }
 import ./report
@@ -76,6 +76,7 @@ pub fn Hall.obey(edit self, edit tx: Tx, name: Str, order: Command) {
     :leave => @leave(edit tx, name)
     :start => @start(edit tx, name)
     :look => @show(edit tx, name, current => report.overview(current, name))
+    :hint => @give_hint(edit tx, name)
     :draft(die) => @draft(edit tx, name, die)
     :preview(throw) => @show(edit tx, name, current => report.preview(current, name, throw))
     :compare(throws) => @show(edit tx, name, current => report.comparison(current, name, throws))
@@ -172,6 +173,12 @@ fn Hall.start(edit self, edit tx: Tx, name: Str) {
 fn Hall.show(edit self, edit tx: Tx, name: Str, describe: fn(Game) -> Text) {
   current = @game_at(@table_name(name))
   @outboxes.tell(edit tx, name, describe(current))
+}
+
+fn Hall.give_hint(edit self, edit tx: Tx, name: Str) {
+  current = @game_at(@table_name(name))
+  if current.mover()?.name != name { fail IllegalMove.not_your_turn }
+  @outboxes.tell(edit tx, name, report.hint_for_mover(current))
 }
 
 fn Hall.draft(edit self, edit tx: Tx, name: Str, die: Die) {

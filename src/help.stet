@@ -6,6 +6,7 @@ pub const commands = """
     join [TABLE]        sit at a table, which is made if it's new
     start               begin a game, once two to five are at your table
     look                show the sea, the scores and whose turn it is
+    hint                on your turn, list your moves with the best one first
     take DIE            draft a die that shows this number
     preview S A P       compare a strength, angle and spin from all five spots
     preview S A P SPOT  plot that throw, with any dice and at any time
@@ -37,4 +38,10 @@ pub const rules = """
   5 for the rest. Each pair of shores scores once, so don't leave a gap of one!
   The highest score after the last round wins. A giant who takes ten minutes over
   one turn falls asleep, and is out of the game.
+
+  On your turn, a hint shows you the best throw that each die could lead to, if
+  nobody took the others that it needs, or the best spot for each order of your
+  dice. The best throw scores most on the sea as it is now. Among equals, it's
+  one that stays in the sea, and then the one with the lowest numbers. Only you
+  see your hint, and it gives you no more time.
   """

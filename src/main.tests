@@ -259,8 +259,12 @@ test "an onlooker's chart of a throw numbers their own spots" with scenarios {
   })
 }
 
+fn with_seed_7(scenario: fn()) {
+  scenarios.run(main, settings: ["--listen", "127.0.0.1:8090", "--seed", "7"], scenario)
+}
+
 test "a seed gives the sea that README.md shows" with scenarios {
-  scenarios.run(main, settings: ["--listen", "127.0.0.1:8090", "--seed", "7"], () => {
+  with_seed_7(() => {
     _ = start_game(["ann", "bob"])
     expect send("ann", "preview 5 1 1").contains("  spot 4: 3 points   E5* G8* E10 aground\n")
   })
@@ -405,5 +409,44 @@ test "a table seats 20 arrivals at once, and then one a second" with scenarios {
 
     wait(1s)
     expect send("bob", "join\nleave\njoin").count("bob sits down") == 1
+  })
+}
+
+// With seed 7, these are the first hint of a game for two, and the one after taking 5, 2 and 1.
+const first_draft_hint = """
+    take 5: 4 points with 5 3 2 4
+    take 3: 4 points with 5 3 2 4
+    take 2: 4 points with 5 3 2 4
+    take 1: 3 points with 5 1 1 4\n
+  """
+
+const first_throw_hint = """
+    throw 5 2 1 4: 3 points
+    throw 2 5 1 2: 2 points
+    throw 2 1 5 1: 1 point
+    throw 5 1 2 4: 1 point
+    throw 1 2 5 1: 0 points
+    throw 1 5 2 2: 0 points\n
+  """
+
+test "a hint is private, changes nothing, and is only for the mover" with scenarios {
+  with_seed_7(() => {
+    enter("cy")
+    expect send("cy", "hint") == "Sorry, you aren't at a table. Try: join\n"
+    expect send("cy", "join cove\nhint").ends_with("Sorry, the game hasn't begun. Try: start\n")
+
+    opening = start_game(["ann", "bob"])
+    expect send("ann", "hint") == first_draft_hint
+    expect send("bob", "hint") == "Sorry, it isn't your turn.\n"
+    expect opening.ends_with(send("ann", "look"))
+
+    for (hers, his) in [(5, 3), (2, 2), (1, 1)] {
+      _ = send("ann", "take {hers}")
+      _ = send("bob", "take {his}")
+    }
+
+    _ = receive("ann")
+    expect send("ann", "hint") == first_throw_hint
+    expect send("bob", "hint") == "Sorry, it isn't your turn.\n"
   })
 }

@@ -3,6 +3,7 @@ import ./causeway { Causeway }
 import ./chart { Chart }
 import ./flight { Die, Hop, Throw }
 import ./game { Game, Giant }
+import ./hint
 import ./outcome { Outcome }
 
 fn count_points(points: Int) -> Text { points.with_noun("point", "points") }
@@ -89,6 +90,28 @@ fn mark_hop(hop: Hop) -> Text {
     :land => "aground"
   }
 }
+
+// A line for each die that the mover could take, or for each order that they could throw theirs in.
+pub fn hint_for_mover(state: Game) -> Text {
+  mover = state.mover() else panic("a finished game has no hints")
+  lines = if state.phase is :drafting {
+    hint.picks(state.sea, mover, state.roll).map(suggest_pick)
+  } else {
+    hint.throws(state.sea, mover).map(suggest_throw)
+  }
+
+  lines.join("\n")
+}
+
+fn suggest_pick(pick: hint.Pick) -> Text {
+  "  take {pick.die}: {count_points(pick.best.points)} with {as_typed(pick.best.throw)}"
+}
+
+fn suggest_throw(choice: hint.RatedThrow) -> Text {
+  "  throw {as_typed(choice.throw)}: {count_points(choice.points)}"
+}
+
+fn as_typed(throw: Throw) -> Text { "{throw.strength} {throw.angle} {throw.spin} {throw.spot}" }
 
 // A stone's path on the chart, and then each hop and causeway in words.
 pub fn plotted(state: Game, viewer: Str, thrown: Outcome) -> Text {

@@ -1,3 +1,4 @@
+import ./command
 import ./grid { Cell }
 import ./sea { Sea }
 
@@ -78,4 +79,19 @@ test "the final scores name the winner, and are listed from the highest" {
   winner = if lead > 0 { "ann" } else { "bob" }
   expect lead != 0
   expect final_scores(state).starts_with("\nThe game is over: {winner} wins!\n  {winner} (")
+}
+
+test "through a whole game, each line of a hint has the points of its throw's preview" (seed: u64) {
+  var state = Game(["ann", "bob", "cy"], seed)
+  while state.mover() is some(mover) {
+    for line in hint_for_mover(state).lines() {
+      (move, some(rest)) = line.cut_text(": ") else panic("the line has no points")
+      (points, numbers) = rest.cut_text(" with ")
+      typed = "preview {numbers else move.trim_prefix("  throw ")}"
+      :preview(throw) = command.parse(typed) else panic("the line has no throw")
+      expect preview(state, mover.name, throw).ends_with("That's {points}.")
+    }
+
+    make_next_move(edit state)
+  }
 }
