@@ -45,7 +45,9 @@ fn is_from_best_spot(choice: RatedThrow, choices: [RatedThrow]) -> Bool {
 }
 
 fn rate_throws(sea: Sea, giant: Giant, roll: [Die]) -> List<RatedThrow> {
-  possible_throws(giant.hand, roll).map(throw => rate(throw, Outcome(sea, giant.shore, throw)))
+  possible = possible_throws(giant.hand, roll)
+  previews = outcome.preview_all(sea, giant.shore, possible)
+  List.filled_by(possible.size, at => rate(possible[at], previews[at]))
 }
 
 fn rate(throw: Throw, previewed: Outcome) -> RatedThrow {
