@@ -1,4 +1,5 @@
 // Reads the lines that players type.
+import ./bot { Level }
 import ./flight { Die, Throw }
 import ./grid { Spot }
 
@@ -10,6 +11,7 @@ pub type Command =
   | tables
   | join(table_name: Text)
   | leave
+  | bot(Level)
   | start
   | look
   | hint
@@ -31,6 +33,9 @@ pub fn parse(line: Str) -> Command {
     ["join"] => :join(default_table)
     ["join", word] => :join(parse_name(word) else fail BadCommand { advice: "{name_rule}." })
     ["leave"] => :leave
+    ["bot"] | ["bot", "easy"] => :bot(:easy)
+    ["bot", "hard"] => :bot(:hard)
+    ["bot", ..] => fail BadCommand { advice: "a computer giant is easy or hard, as in: bot hard" }
     ["start"] => :start
     ["look"] => :look
     ["hint"] => :hint
@@ -67,6 +72,7 @@ fn parse_die(word: Str) -> Die {
 }
 
 // Other players see a name, so it can't hold anything that could pass for the server's own words.
+// Nor can it have a hyphen, as a computer giant's does.
 pub fn parse_name(word: Str) -> Text? {
   is_plain = word.bytes.all(byte => byte.is_letter() or byte.is_digit())
   if is_plain and 1 <= word.size <= max_name_size { word.lower_ascii() } else { none }

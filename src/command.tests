@@ -12,6 +12,13 @@ expect parse("join") == :join("fjord")
 expect parse("join Cove") == :join("cove")
 expect parse("join c*ve") fails BadCommand { .. }
 
+expect parse("bot") == :bot(:easy)
+expect parse("bot easy") == :bot(:easy)
+expect parse("BOT HARD") == :bot(:hard)
+expect parse("bot clever") fails BadCommand { .. }
+expect parse("bot hard hard") fails BadCommand { .. }
+expect parse_name("hard-1") is none
+
 expect parse("take 6") == :draft(6)
 
 test "a die is a number from 1 to 6" {

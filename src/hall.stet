@@ -4,6 +4,7 @@ import random { Rng }
 import rate_limit { Bucket, BucketLimit }
 import shared_state { SharedState, Table, Tx, Visitor }
 import tasks
+import ./bot { Level, Move }
 import ./command { Command }
 import ./flight { Die, Throw }
 import ./game { Game, IllegalMove, max_giants, min_giants }
@@ -14,16 +15,20 @@ import ./report
 const max_tables_listed = 50
 const turn_limit = 10m
 
-// A game waits for each of its players, so only new arrivals can keep a table's news coming. This
+// A game waits for each person in it, so only new arrivals can keep a table's news coming. This
 // keeps that news too slow to fill a reader's outbox.
 const arrival_limit = BucketLimit { n: 1, per: 1s, burst: 20 }
 
 pub shared port SharedHall = SharedState<Hall>
 
+// A person, or a computer giant if it has a level. A computer giant has no outbox, and is known
+// only at its own table.
+data Player { name: Text, level: Level? = none }
+
 // The players at one table, in the order that they sat down. While they have a game, they are its
 // giants.
 data Party {
-  players: List<Text> = [],
+  players: List<Player>,
   game: Game? = none,
   turn_deadline: MonotonicTime? = none,
   arrivals: Bucket,
@@ -31,8 +36,8 @@ data Party {
 
 pub type Hall {
   pub outboxes: Outboxes = Outboxes(),
-  parties: Table<Text, Party> = Table(),  // by the table's name. An empty table is removed.
-  table_of: Table<Text, Text> = Table(),  // the name of each seated player's table
+  parties: Table<Text, Party> = Table(),  // by the table's name
+  table_of: Table<Text, Text> = Table(),  // the name of each seated person's table
   seeds: Rng,                             // gives each game its own dice
 }
 
@@ -43,6 +48,8 @@ pub table Refusal  | reason: Str {
   table_is_playing | "that table has begun its game. Try: join TABLE, with another name"
   table_is_busy    | "too many have just come and gone at that table. Try again in a second."
   game_in_progress | "the game has already begun."
+  seats_are_fixed  | "computer giants come and go between games. Try again after this one."
+  no_seat_for_bot  | "your table is full. Try: start"
   too_few_players  | "a game needs at least two giants."
   no_game          | "the game hasn't begun. Try: start"
 }
@@ -74,17 +81,49 @@ pub fn Hall.obey(edit self, edit tx: Tx, name: Str, order: Command) {
     :tables => @outboxes.tell(edit tx, name, @list_tables())
     :join(table_name) => @join(edit tx, name, table_name)
     :leave => @leave(edit tx, name)
+    :bot(level) => @seat_bot(edit tx, name, level)
     :start => @start(edit tx, name)
     :look => @show(edit tx, name, current => report.overview(current, name))
     :hint => @give_hint(edit tx, name)
-    :draft(die) => @draft(edit tx, name, die)
+    :draft(die) => @take_turn(edit tx, name, :draft(die))
     :preview(throw) => @show(edit tx, name, current => report.preview(current, name, throw))
     :compare(throws) => @show(edit tx, name, current => report.comparison(current, name, throws))
-    :throw(throw) => @throw_stone(edit tx, name, throw)
+    :throw(throw) => @take_turn(edit tx, name, :throw(throw))
     :rules => @outboxes.tell(edit tx, name, help.rules)
     :help => @outboxes.tell(edit tx, name, help.commands)
     :quit => @outboxes.say_goodbye(edit tx, name)
   }
+}
+
+fn Party.new(founder: Str) -> Party {
+  arrivals = Bucket.full(arrival_limit, Clock.monotonic())
+  var party = Party { players: [Player { name: founder }], arrivals }
+  party.count_arrival()
+  party
+}
+
+fn Party.count_arrival(edit self) {
+  if @arrivals.try_take(arrival_limit, Clock.monotonic()) is :wait(_) { fail Refusal.table_is_busy }
+}
+
+fn Party.names(self) -> List<Text> { @players.map(player => player.name) }
+
+fn Party.people(self) -> List<Text> {
+  @players.filter(player => player.level is none).map(player => player.name)
+}
+
+fn Party.name_for_bot(self, level: Level) -> Text {
+  var number = 1
+  while @names().has("{level.name}-{number}") { number += 1 }
+  "{level.name}-{number}"
+}
+
+// The name and level of the mover, if that's a computer giant.
+fn Party.bot_to_move(self) -> (Text, Level)? {
+  mover = try @game?.mover()
+  player =
+    @players.first_where(seated => seated.name == mover.name) else panic("a giant has no seat")
+  (player.name, try player.level)
 }
 
 fn Party.refusal_to_join(self) -> Refusal? {
@@ -104,30 +143,47 @@ fn Hall.list_tables(self) -> Text {
 }
 
 fn Hall.describe_table(self, table_name: Str) -> Text {
-  "At {table_name}: {@parties.at(table_name).players.join(", ")}."
+  "At {table_name}: {@parties.at(table_name).names().join(", ")}."
 }
 
 fn Hall.tell_table(edit self, edit tx: Tx, table_name: Str, message: Str) {
-  for player in @parties.at(table_name).players { @outboxes.tell(edit tx, player, message) }
+  for person in @parties.at(table_name).people() { @outboxes.tell(edit tx, person, message) }
 }
 
 fn Hall.join(edit self, edit tx: Tx, name: Str, table_name: Str) {
   if @table_of.has(name) { fail Refusal.already_seated }
-  now = Clock.monotonic()
-  edit party =
-    @parties.get_or_insert(table_name, Party { arrivals: Bucket.full(arrival_limit, now) })
-  if party.refusal_to_join() is some(refusal) { fail refusal }
-  if party.arrivals.try_take(arrival_limit, now) is :wait(_) { fail Refusal.table_is_busy }
+  if edit @parties.get_to_edit(table_name) is some(party) {
+    if party.refusal_to_join() is some(refusal) { fail refusal }
+    party.count_arrival()
+    party.players.push(Player { name })
+  } else {
+    @parties.put(table_name, Party(name))
+  }
 
-  party.players.push(name)
-  hint = if party.players.size < min_giants {
-    "Waiting for more."
+  @table_of.put(name, table_name)
+  @announce_arrival(edit tx, table_name, name)
+}
+
+fn Hall.seat_bot(edit self, edit tx: Tx, name: Str, level: Level) {
+  table_name = @table_name(name)
+  edit party = @parties.at_to_edit(table_name)
+  if party.game is not none { fail Refusal.seats_are_fixed }
+  if party.players.size >= max_giants { fail Refusal.no_seat_for_bot }
+  party.count_arrival()
+
+  bot_name = party.name_for_bot(level)
+  party.players.push(Player { name: bot_name, level })
+  @announce_arrival(edit tx, table_name, bot_name)
+}
+
+fn Hall.announce_arrival(edit self, edit tx: Tx, table_name: Str, name: Str) {
+  advice = if @parties.at(table_name).players.size < min_giants {
+    "Waiting for more. To seat a computer giant: bot easy or bot hard"
   } else {
     "When all are here: start"
   }
 
-  @table_of.put(name, table_name)
-  @tell_table(edit tx, table_name, "{name} sits down. {@describe_table(table_name)} {hint}")
+  @tell_table(edit tx, table_name, "{name} sits down. {@describe_table(table_name)} {advice}")
 }
 
 fn Hall.leave(edit self, edit tx: Tx, name: Str) {
@@ -140,12 +196,13 @@ fn Hall.unseat(edit self, edit tx: Tx, name: Str) {
   @tell_table(edit tx, table_name, "{name} leaves the table.")
   @table_of.remove(name)
   edit party = @parties.at_to_edit(table_name)
-  party.players.retain(player => player != name)
-  if party.players.is_empty() { return @parties.remove(table_name) }
+  stayers = party.players.filter(player => player.name != name)
+  if not stayers.any(player => player.level is none) { return @parties.remove(table_name) }
 
+  party.players = stayers
   edit current = party.game else return
   current.withdraw(name)
-  @announce_turn(edit tx, table_name)
+  @play_on(edit tx, table_name)
 }
 
 fn Hall.table_name(self, player: Str) -> Text { @table_of.get(player) else fail Refusal.not_seated }
@@ -164,9 +221,9 @@ fn Hall.start(edit self, edit tx: Tx, name: Str) {
   if party.game is not none { fail Refusal.game_in_progress }
   if party.players.size < min_giants { fail Refusal.too_few_players }
 
-  party.game = Game(party.players, @seeds.next())
+  party.game = Game(party.names(), @seeds.next())
   @tell_table(edit tx, table_name, "{name} starts the game.")
-  @announce_turn(edit tx, table_name)
+  @play_on(edit tx, table_name)
 }
 
 // Tells one player something about their game.
@@ -181,16 +238,28 @@ fn Hall.give_hint(edit self, edit tx: Tx, name: Str) {
   @outboxes.tell(edit tx, name, report.hint_for_mover(current))
 }
 
-fn Hall.draft(edit self, edit tx: Tx, name: Str, die: Die) {
-  claim before Game.draft(_, taker, taken) { taker == name and taken == die }
-
+fn Hall.take_turn(edit self, edit tx: Tx, name: Str, move: Move) {
   table_name = @table_name(name)
-  @game_to_edit(table_name).draft(name, die)
-  @tell_table(edit tx, table_name, "{name} takes a {die}.")
-  @announce_turn(edit tx, table_name)
+  @make_move(edit tx, table_name, name, move)
+  @play_on(edit tx, table_name)
 }
 
-fn Hall.throw_stone(edit self, edit tx: Tx, name: Str, throw: Throw) {
+// People and computer giants both move through here, so the same rules and words apply to each.
+fn Hall.make_move(edit self, edit tx: Tx, table_name: Str, name: Str, move: Move) {
+  match move {
+    :draft(die) => @draft(edit tx, table_name, name, die)
+    :throw(throw) => @throw_stone(edit tx, table_name, name, throw)
+  }
+}
+
+fn Hall.draft(edit self, edit tx: Tx, table_name: Str, name: Str, die: Die) {
+  claim before Game.draft(_, taker, taken) { taker == name and taken == die }
+
+  @game_to_edit(table_name).draft(name, die)
+  @tell_table(edit tx, table_name, "{name} takes a {die}.")
+}
+
+fn Hall.throw_stone(edit self, edit tx: Tx, table_name: Str, name: Str, throw: Throw) {
   claim before Game.throw_stone(_, thrower, chosen) { thrower == name and chosen == throw }
 
   // Any path that's drawn is the real throw's, on the sea that it crossed.
@@ -198,23 +267,32 @@ fn Hall.throw_stone(edit self, edit tx: Tx, name: Str, throw: Throw) {
     last Game.throw_stone returned real and shown == real and state.preview(name, throw) == real
   }
 
-  table_name = @table_name(name)
   before = copy @game_at(table_name)  // The path is drawn on the sea that the stone crossed.
   thrown = @game_to_edit(table_name).throw_stone(name, throw)
   @tell_table(edit tx, table_name, "\n{name} throws {report.describe_throw(throw)}")
-  for giant in before.giants {
-    @outboxes.tell(edit tx, giant.name, report.plotted(before, giant.name, thrown))
+  for person in @parties.at(table_name).people() {
+    @outboxes.tell(edit tx, person, report.plotted(before, person, thrown))
   }
-
-  @announce_turn(edit tx, table_name)
 }
 
-// Follows every change to a game. It tells the players what comes next, and clears a finished game.
+// Follows a game's start, a person's move or a departure, and makes the computer giants' moves
+// until it's a person's turn or the game is over.
+fn Hall.play_on(edit self, edit tx: Tx, table_name: Str) {
+  loop {
+    @announce_turn(edit tx, table_name)
+    (name, level) = @parties.at(table_name).bot_to_move() else return
+    @make_move(edit tx, table_name, name, bot.choose_move(level, @game_at(table_name))) catch _ {
+      panic("a computer giant's move was refused")
+    }
+  }
+}
+
+// Tells the table what comes next, and clears a finished game.
 fn Hall.announce_turn(edit self, edit tx: Tx, table_name: Str) {
   edit party = @parties.at_to_edit(table_name)
   current = party.game else panic("only a table with a game has turns")
-  for player in party.players {
-    @outboxes.tell(edit tx, player, report.next_turn(current, player))
+  for person in party.people() {
+    @outboxes.tell(edit tx, person, report.next_turn(current, person))
   }
 
   if current.phase is :over {

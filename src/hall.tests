@@ -24,15 +24,25 @@ fn Hall.act_at_random(edit self, edit tx: Tx, name: Str, edit rng: Rng) {
   }
 }
 
+fn random_bot_command(edit rng: Rng) -> Command {
+  match rng.below(3) {
+    0 => :hint
+    else => :bot(Level.all[rng.below(2)])
+  }
+}
+
 fn Hall.expect_seats_to_agree(self) {
   for table_name in table_names {
     seated = guests.filter(name => @table_of.get(name) == table_name)
     expect @parties.has(table_name) == not seated.is_empty()
     party = @parties.get(table_name) else continue
-    expect party.players.sorted() == seated and seated.size <= 5
+    names = party.names().sorted()
+    expect party.people().sorted() == seated and names.size <= 5
+    expect Set.of(names).size == names.size
     expect (party.turn_deadline is none) == (party.game is none)
     if party.game is some(current) {
-      expect current.giants.map(giant => giant.name).sorted() == seated and seated.size >= 2
+      expect current.giants.map(giant => giant.name).sorted() == names and names.size >= 2
+      expect current.mover() is some(mover) and seated.has(mover.name)
     }
   }
 }
@@ -47,6 +57,7 @@ fn expect_fair_deadline(before: Party, after: Party) {
 }
 
 test "whatever players do, seats and games agree, and other tables are left alone" (seed: u64) {
+  has_bots = each(false, true)
   var hall = Hall { seeds: random.new(seed) }, tx = Tx.for_test(), rng = random.new(seed)
   for name in guests { expect hall.enter(edit tx, name) }
   for _ in 0..200 {
@@ -54,7 +65,11 @@ test "whatever players do, seats and games agree, and other tables are left alon
     for name in guests { _ = hall.outboxes.collect(name) }
     before = copy hall
     actor = guests[rng.below(guests.size)]
-    hall.act_at_random(edit tx, actor, edit rng) catch _ {
+    (if has_bots and rng.below(5) == 0 {
+      hall.obey(edit tx, actor, random_bot_command(edit rng))
+    } else {
+      hall.act_at_random(edit tx, actor, edit rng)
+    }) catch _ {
       hall = copy before  // The server drops a refused command's draft.
     }
 
@@ -63,9 +78,9 @@ test "whatever players do, seats and games agree, and other tables are left alon
       was = before.parties.get(table_name) else continue
       now = hall.parties.get(table_name) else continue
       expect_fair_deadline(was, now)
-      if not was.players.has(actor) and not now.players.has(actor) {
+      if not was.people().has(actor) and not now.people().has(actor) {
         expect now.players == was.players and now.game?.giants == was.game?.giants
-        expect not now.players.any(name => hall.outboxes.has_output(name))
+        expect not now.people().any(name => hall.outboxes.has_output(name))
       }
     }
   }
@@ -85,6 +100,7 @@ fn Hall.pester(edit self, edit tx: Tx, name: Str, edit rng: Rng) {
 }
 
 test "whatever the others do, a player who reads 4 KB a second never falls far behind" (seed: u64) {
+  has_bots = each(false, true)
   var hall = Hall { seeds: random.new(seed) }, tx = Tx.for_test(), rng = random.new(seed)
   for name in guests { expect hall.enter(edit tx, name) }
   hall.obey(edit tx, "ann", :join("fjord"))
@@ -93,7 +109,11 @@ test "whatever the others do, a player who reads 4 KB a second never falls far b
   var unread = 0
   for _ in 0..20 {
     for _ in 0..100 {
-      hall.pester(edit tx, guests[rng.between(1, pest_count)], edit rng) catch _ {}
+      pest = guests[rng.between(1, pest_count)]
+      hall.pester(edit tx, pest, edit rng) catch _ {}
+      if has_bots {
+        hall.obey(edit tx, pest, random_bot_command(edit rng)) catch _ {}
+      }
     }
 
     unread += hall.outboxes.collect("ann").text.size

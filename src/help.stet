@@ -4,6 +4,7 @@ pub const commands = """
   Commands:
     tables              list the tables that have room
     join [TABLE]        sit at a table, which is made if it's new
+    bot [easy|hard]     seat a computer giant at your table, easy by default
     start               begin a game, once two to five are at your table
     look                show the sea, the scores and whose turn it is
     hint                on your turn, list your moves with the best one first
@@ -44,4 +45,8 @@ pub const rules = """
   dice. The best throw scores most on the sea as it is now. Among equals, it's
   one that stays in the sea, and then the one with the lowest numbers. Only you
   see your hint, and it gives you no more time.
+  Between games, use bot to seat a computer giant. A hard one makes the first move
+  in its own hint. An easy one takes the lowest die, and throws as a hard one does.
+  They move at once, and stay for the next game. When the last person leaves a
+  table, it vanishes with its game.
   """

@@ -450,3 +450,148 @@ test "a hint is private, changes nothing, and is only for the mover" with scenar
     expect send("bob", "hint") == "Sorry, it isn't your turn.\n"
   })
 }
+
+test "someone who sits down alone is told of bot, and can play against one" with scenarios {
+  with_seed_7(() => {
+    enter("ann")
+    expect send("ann", "bot") == "Sorry, you aren't at a table. Try: join\n"
+    expect send("ann", "join").ends_with("To seat a computer giant: bot easy or bot hard\n")
+    expect send("ann", "bot hard")
+      == "hard-1 sits down. At fjord: ann, hard-1. When all are here: start\n"
+    expect send("ann", "start").ends_with("""
+        ann (north): 0 points
+        hard-1 (south): 0 points
+      The roll: 1 1 1 2 2 3 5. Your turn: take DIE\n
+      """)
+
+    expect send("ann", "hint") == first_draft_hint
+    for (hers, its) in [(5, 3), (2, 2), (1, 1)] {
+      expect send("ann", "take {hers}").contains("\nhard-1 takes a {its}.\n")
+    }
+
+    expect send("ann", "hint") == first_throw_hint
+    reply = send("ann", "throw 5 2 1 4")
+    expect reply.contains("\nhard-1 throws strength 3, angle 1 and spin 2, from spot 5:\n")
+    expect reply.contains("That's 2 points.\n\nRound 2 of 12\n")
+    expect reply.ends_with("""
+      The roll: 1 1 1 4 4 5 5. Waiting for hard-1 to take a die.
+      hard-1 takes a 4.
+      The roll: 1 1 1 4 5 5. Your turn: take DIE\n
+      """)
+  })
+}
+
+// Has the people take turns to follow their hints' first lines, and returns all that the first of
+// them is told of the game, up to its end.
+fn play_by_hints(people: [Str]) -> Text {
+  var story = receive(people[0])
+  while not story.contains("The game is over") {
+    for name in people {
+      _ = receive(name)
+      reply = send(name, "hint")
+      if reply.starts_with("Sorry") { continue }
+
+      news = send(name, reply.cut(':').0)
+      story.add(if name == people[0] { news } else { receive(people[0]) })
+    }
+  }
+
+  story
+}
+
+test "following the hints beats a hard giant, who stays for the next game" with scenarios {
+  with_seed_7(() => {
+    _ = send("ann", "ann\njoin\nbot hard\nstart")
+    expect play_by_hints(["ann"])
+      .contains("ann wins!\n  ann (north): 42 points\n  hard-1 (south): 39 points\n")
+    expect send("ann", "start").contains("  ann (north): 0 points\n  hard-1 (south): 0 points\n")
+  })
+}
+
+test "following the hints beats an easy giant by more" with scenarios {
+  with_seed_7(() => {
+    _ = send("ann", "ann\njoin\nbot\nstart")
+    story = play_by_hints(["ann"])
+    first_round = story.cut_text("Round 2 of").0
+    expect first_round.count("easy-1 takes a 1.") == 3
+    expect first_round.contains("easy-1 throws strength 1, angle 1 and spin 1, from spot 2:")
+    expect story.contains("ann wins!\n  ann (north): 37 points\n  easy-1 (south): 23 points\n")
+    expect send("ann", "start").contains("  ann (north): 0 points\n  easy-1 (south): 0 points\n")
+  })
+}
+
+test "a game against a hard giant reads just like one against a person who follows hints"
+    with scenarios {
+  settings: List<Text> = ["--listen", "127.0.0.1:8090", "--seed", "3"]
+  scenarios.run(main, settings: settings, () => {
+    against_bob = start_game(["ann", "bob"]) + play_by_hints(["ann", "bob"]) + send("ann", "start")
+    for name in ["ann", "bob"] { close(name) }
+    send_sigterm()
+    scenarios.start(settings)
+
+    _ = send("ann", "ann\njoin\nbot hard")
+    against_bot = send("ann", "start") + play_by_hints(["ann"]) + send("ann", "start")
+    expect against_bot == against_bob.replace("bob", "hard-1")
+  })
+}
+
+type Departure = leaves | quits | hangs_up | falls_asleep
+
+test "a computer giant moves at once when the person before it goes" with scenarios {
+  departure = each(Departure.all)
+  with_seed_7(() => {
+    _ = send("ann", "ann\njoin\nbot hard")
+    _ = send("bob", "bob\njoin")
+    _ = send("ann", "start")
+    _ = receive("bob")
+    expect send("bob", "hint") == "Sorry, it isn't your turn.\n"
+    expect send("bob", "bot")
+      == "Sorry, computer giants come and go between games. Try again after this one.\n"
+
+    match departure {
+      :leaves => _ = send("ann", "leave")
+      :quits => _ = send("ann", "quit")
+      :hangs_up => close("ann")
+      :falls_asleep => {
+        wait(530s)
+        expect send("ann", "hint").starts_with("  take ")
+        wait(50s)
+        expect receive("bob") == ""
+        wait(25s)
+      }
+    }
+
+    news = receive("bob")
+    expect news.contains("\nhard-1 takes a ") and news.ends_with("Your turn: take DIE\n")
+
+    wait(580s)
+    expect receive("bob") == ""
+    wait(25s)
+    expect receive("bob") == "bob has fallen asleep.\nbob leaves the table.\n"
+    expect send("bob", "tables").starts_with("Nobody is waiting")
+    expect send("bob", "join").starts_with("bob sits down. At fjord: bob. ")
+  })
+}
+
+test "a computer giant in the first seat moves as the game starts" with scenarios {
+  with_server(() => {
+    _ = send("ann", "ann\njoin\nbot")
+    _ = send("bob", "bob\njoin")
+    close("ann")
+    opening = send("bob", "start")
+    expect opening.contains("\neasy-1 takes a ") and opening.ends_with("Your turn: take DIE\n")
+  })
+}
+
+test "a table and its game vanish with the last person" with scenarios {
+  with_seed_7(() => {
+    _ = send("ann", "ann\njoin\nbot\nbot\nbot\nstart")
+    expect send("ann", "leave") == "ann leaves the table.\n"
+    expect send("ann", "tables").starts_with("Nobody is waiting")
+    expect send("ann", "join").starts_with("ann sits down. At fjord: ann. ")
+
+    _ = send("ann", "bot")
+    close("ann")
+    expect send("bob", "bob\ntables").contains("Nobody is waiting")
+  })
+}
