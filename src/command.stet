@@ -12,6 +12,7 @@ pub type Command =
   | join(table_name: Text)
   | leave
   | bot(Level)
+  | dismiss(bot_name: Text)
   | start
   | look
   | hint
@@ -36,6 +37,8 @@ pub fn parse(line: Str) -> Command {
     ["bot"] | ["bot", "easy"] => :bot(:easy)
     ["bot", "hard"] => :bot(:hard)
     ["bot", ..] => fail BadCommand { advice: "a computer giant is easy or hard, as in: bot hard" }
+    ["dismiss", word] => :dismiss(word)
+    ["dismiss", ..] => fail BadCommand { advice: "name one computer giant, as in: dismiss easy-1" }
     ["start"] => :start
     ["look"] => :look
     ["hint"] => :hint

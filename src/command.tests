@@ -19,6 +19,10 @@ expect parse("bot clever") fails BadCommand { .. }
 expect parse("bot hard hard") fails BadCommand { .. }
 expect parse_name("hard-1") is none
 
+expect parse("dismiss HARD-1") == :dismiss("hard-1")
+expect parse("dismiss") fails BadCommand { .. }
+expect parse("dismiss easy-1 easy-2") fails BadCommand { .. }
+
 expect parse("take 6") == :draft(6)
 
 test "a die is a number from 1 to 6" {

@@ -25,6 +25,8 @@ pub shared port SharedHall = SharedState<Hall>
 // only at its own table.
 data Player { name: Text, level: Level? = none }
 
+fn Player.is_person(self) -> Bool { @level is none }
+
 // The players at one table, in the order that they sat down. While they have a game, they are its
 // giants.
 data Party {
@@ -50,6 +52,7 @@ pub table Refusal  | reason: Str {
   game_in_progress | "the game has already begun."
   seats_are_fixed  | "computer giants come and go between games. Try again after this one."
   no_seat_for_bot  | "your table is full. Try: start"
+  no_such_bot      | "you can only dismiss a computer giant at your table, as in: dismiss easy-1"
   too_few_players  | "a game needs at least two giants."
   no_game          | "the game hasn't begun. Try: start"
 }
@@ -82,6 +85,7 @@ pub fn Hall.obey(edit self, edit tx: Tx, name: Str, order: Command) {
     :join(table_name) => @join(edit tx, name, table_name)
     :leave => @leave(edit tx, name)
     :bot(level) => @seat_bot(edit tx, name, level)
+    :dismiss(bot_name) => @dismiss(edit tx, name, bot_name)
     :start => @start(edit tx, name)
     :look => @show(edit tx, name, current => report.overview(current, name))
     :hint => @give_hint(edit tx, name)
@@ -109,7 +113,11 @@ fn Party.count_arrival(edit self) {
 fn Party.names(self) -> List<Text> { @players.map(player => player.name) }
 
 fn Party.people(self) -> List<Text> {
-  @players.filter(player => player.level is none).map(player => player.name)
+  @players.filter(player => player.is_person()).map(player => player.name)
+}
+
+fn Party.player(self, name: Str) -> read Player? {
+  @players.first_where(player => player.name == name)
 }
 
 fn Party.name_for_bot(self, level: Level) -> Text {
@@ -121,14 +129,19 @@ fn Party.name_for_bot(self, level: Level) -> Text {
 // The name and level of the mover, if that's a computer giant.
 fn Party.bot_to_move(self) -> (Text, Level)? {
   mover = try @game?.mover()
-  player =
-    @players.first_where(seated => seated.name == mover.name) else panic("a giant has no seat")
+  player = @player(mover.name) else panic("a giant has no seat")
   (player.name, try player.level)
 }
 
 fn Party.refusal_to_join(self) -> Refusal? {
   if @game is not none { return :table_is_playing }
-  if @players.size >= max_giants { :table_is_full } else { none }
+  if @players.count(player => player.is_person()) >= max_giants { :table_is_full } else { none }
+}
+
+// People come first, so at a full table the computer giant that sat down last makes way for one.
+fn Party.bot_to_displace(self) -> Text? {
+  if @players.size < max_giants { return none }
+  @players.last_where(player => not player.is_person())?.name
 }
 
 fn Hall.list_tables(self) -> Text {
@@ -155,7 +168,8 @@ fn Hall.join(edit self, edit tx: Tx, name: Str, table_name: Str) {
   if edit @parties.get_to_edit(table_name) is some(party) {
     if party.refusal_to_join() is some(refusal) { fail refusal }
     party.count_arrival()
-    party.players.push(Player { name })
+    if party.bot_to_displace() is some(displaced) { @remove_player(edit tx, table_name, displaced) }
+    @parties.at_to_edit(table_name).players.push(Player { name })
   } else {
     @parties.put(table_name, Party(name))
   }
@@ -176,6 +190,14 @@ fn Hall.seat_bot(edit self, edit tx: Tx, name: Str, level: Level) {
   @announce_arrival(edit tx, table_name, bot_name)
 }
 
+fn Hall.dismiss(edit self, edit tx: Tx, name: Str, bot_name: Str) {
+  table_name = @table_name(name)
+  party = @parties.at(table_name)
+  if party.game is not none { fail Refusal.seats_are_fixed }
+  if party.player(bot_name)?.level is none { fail Refusal.no_such_bot }
+  @remove_player(edit tx, table_name, bot_name)
+}
+
 fn Hall.announce_arrival(edit self, edit tx: Tx, table_name: Str, name: Str) {
   advice = if @parties.at(table_name).players.size < min_giants {
     "Waiting for more. To seat a computer giant: bot easy or bot hard"
@@ -193,11 +215,16 @@ fn Hall.leave(edit self, edit tx: Tx, name: Str) {
 
 fn Hall.unseat(edit self, edit tx: Tx, name: Str) {
   table_name = copy @table_of.at(name)
-  @tell_table(edit tx, table_name, "{name} leaves the table.")
   @table_of.remove(name)
+  @remove_player(edit tx, table_name, name)
+}
+
+// A table vanishes with its last person, and so does its game.
+fn Hall.remove_player(edit self, edit tx: Tx, table_name: Str, name: Str) {
+  @tell_table(edit tx, table_name, "{name} leaves the table.")
   edit party = @parties.at_to_edit(table_name)
   stayers = party.players.filter(player => player.name != name)
-  if not stayers.any(player => player.level is none) { return @parties.remove(table_name) }
+  if not stayers.any(player => player.is_person()) { return @parties.remove(table_name) }
 
   party.players = stayers
   edit current = party.game else return

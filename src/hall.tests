@@ -25,9 +25,12 @@ fn Hall.act_at_random(edit self, edit tx: Tx, name: Str, edit rng: Rng) {
 }
 
 fn random_bot_command(edit rng: Rng) -> Command {
-  match rng.below(3) {
+  level = Level.all[rng.below(2)]
+  match rng.below(8) {
     0 => :hint
-    else => :bot(Level.all[rng.below(2)])
+    1 => :dismiss(guests[rng.below(guests.size)])
+    2..=3 => :dismiss("{level.name}-{rng.between(1, 2)}")
+    else => :bot(level)
   }
 }
 

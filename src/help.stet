@@ -2,9 +2,10 @@
 
 pub const commands = """
   Commands:
-    tables              list the tables that have room
+    tables              list the tables that have room for a person
     join [TABLE]        sit at a table, which is made if it's new
     bot [easy|hard]     seat a computer giant at your table, easy by default
+    dismiss NAME        make a computer giant leave your table
     start               begin a game, once two to five are at your table
     look                show the sea, the scores and whose turn it is
     hint                on your turn, list your moves with the best one first
@@ -45,8 +46,10 @@ pub const rules = """
   dice. The best throw scores most on the sea as it is now. Among equals, it's
   one that stays in the sea, and then the one with the lowest numbers. Only you
   see your hint, and it gives you no more time.
-  Between games, use bot to seat a computer giant. A hard one makes the first move
-  in its own hint. An easy one takes the lowest die, and throws as a hard one does.
-  They move at once, and stay for the next game. When the last person leaves a
-  table, it vanishes with its game.
+
+  Between games, bot seats a computer giant, and dismiss removes one. A hard one
+  makes the first move in its own hint. An easy one takes the lowest die, and
+  throws as a hard one does. They move at once, and stay for the next game. If a
+  person joins a full table, the one that was seated last makes way. When the
+  last person leaves a table, it vanishes with its game.
   """

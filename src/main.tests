@@ -545,8 +545,8 @@ test "a computer giant moves at once when the person before it goes" with scenar
     _ = send("ann", "start")
     _ = receive("bob")
     expect send("bob", "hint") == "Sorry, it isn't your turn.\n"
-    expect send("bob", "bot")
-      == "Sorry, computer giants come and go between games. Try again after this one.\n"
+    expect send("bob", "bot\ndismiss hard-1")
+      == "Sorry, computer giants come and go between games. Try again after this one.\n".repeat(2)
 
     match departure {
       :leaves => _ = send("ann", "leave")
@@ -593,5 +593,89 @@ test "a table and its game vanish with the last person" with scenarios {
     _ = send("ann", "bot")
     close("ann")
     expect send("bob", "bob\ntables").contains("Nobody is waiting")
+  })
+}
+
+test "a computer giant gets the lowest free number, and belongs to its own table" with scenarios {
+  with_seed_7(() => {
+    expect send("ann", "ann\njoin\nbot hard\nbot hard\ndismiss HARD-1\nbot hard")
+      .contains("hard-1 leaves the table.\nhard-1 sits down. At fjord: ann, hard-2, hard-1. ")
+    enter("bob")
+    expect send("bob", "dismiss hard-1") == "Sorry, you aren't at a table. Try: join\n"
+    expect send("bob", "join cove\nbot hard").contains("At cove: bob, hard-1. ")
+    for line in ["dismiss hard-2", "dismiss bob", "dismiss ann", "dismiss", "bot clever", "hint"] {
+      reply = send("bob", line)
+      expect reply.starts_with("Sorry, ") and reply.lines().size == 1
+    }
+
+    expect send("bob", "dismiss hard-1") == "hard-1 leaves the table.\n"
+    expect send("ann", "tables") == "At cove: bob.\nAt fjord: ann, hard-2, hard-1.\n"
+  })
+}
+
+test "at a full table, the last computer giant to sit down makes way for a person" with scenarios {
+  with_seed_7(() => {
+    _ = send("ann", "ann\njoin\nbot hard\nbot easy\nBOT HARD\nbot")
+    expect send("ann", "bot") == "Sorry, your table is full. Try: start\n"
+    enter("bob")
+    expect send("bob", "tables") == "At fjord: ann, hard-1, easy-1, hard-2, easy-2.\n"
+
+    arrival = send("bob", "join")
+    expect arrival.starts_with("bob sits down. At fjord: ann, hard-1, easy-1, hard-2, bob. ")
+    expect receive("ann") == "easy-2 leaves the table.\n{arrival}"
+
+    _ = send("ann", "start")
+    expect play_by_hints(["ann", "bob"]).ends_with("""
+      The game is over: ann wins!
+        ann (north): 21 points
+        hard-1 (north-east): 20 points
+        bob (north-west): 13 points
+        hard-2 (south-west): 11 points
+        easy-1 (south-east): 9 points
+      To play again: start\n
+      """)
+
+    expect send("cy", "cy\njoin").contains("At fjord: ann, hard-1, easy-1, bob, cy. ")
+    _ = send("cy", "start")
+    _ = receive("ann")
+    expect send("di", "di\njoin").contains("Sorry, that table has begun its game.")
+    expect receive("ann") == ""
+  })
+}
+
+test "when three people go for two computer giants' seats at once, two get them" with scenarios {
+  with_server(() => {
+    seat(["ann", "bob", "cy"])
+    _ = send("ann", "bot\nbot")
+    for i in 0..3 { enter("late{i}") }
+    replies = simulate(only: [], () => tasks.map_index(3, i => send("late{i}", "join")))
+    expect replies.count(reply => reply.contains("sits down")) == 2
+    expect replies.count(reply => reply.starts_with("Sorry, that table is full.")) == 1
+    expect receive("ann").lines().filter(line => line.contains("leaves"))
+      == ["easy-2 leaves the table.", "easy-1 leaves the table."]
+  })
+}
+
+const busy_refusal =
+  "Sorry, too many have just come and gone at that table. Try again in a second.\n"
+
+test "computer giants count toward a table's limit on arrivals" with scenarios {
+  with_seed_7(() => {
+    replies = send("ann", "ann\njoin\n" + "bot\ndismiss easy-1\n".repeat(19) + "bot")
+    expect replies.count("easy-1 sits down") == 19 and replies.count("easy-1 leaves") == 19
+    expect replies.ends_with(busy_refusal)
+
+    wait(1s)
+    expect send("ann", "bot").starts_with("easy-1 sits down.")
+  })
+}
+
+test "a join that's refused for coming too soon unseats no computer giant" with scenarios {
+  with_server(() => {
+    seat(["ann"])
+    wait(1m)
+    _ = send("ann", "bot\ndismiss easy-1\n".repeat(16) + "bot\n".repeat(4))
+    expect send("bob", "bob\njoin").ends_with(busy_refusal)
+    expect send("ann", "tables") == "At fjord: ann, easy-1, easy-2, easy-3, easy-4.\n"
   })
 }
