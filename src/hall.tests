@@ -126,3 +126,16 @@ test "whatever the others do, a player who reads 4 KB a second never falls far b
     unread = max(unread - 1000, 0)
   }
 }
+
+test "nobody is unseated at an overdue table that moves on, or vanishes, before it's reached" {
+  var hall = Hall { seeds: random.new(1) }, tx = Tx.for_test()
+  expect hall.enter(edit tx, "ann")
+  for order in [Command.join("fjord"), :bot(:easy), :start] { hall.obey(edit tx, "ann", order) }
+  _ = tasks.sleep(10m)
+  expect hall.overdue_tables(Clock.monotonic()) == ["fjord"]
+
+  hall.obey(edit tx, "ann", each(hall.next_move("ann"), :leave))
+  _ = hall.outboxes.collect("ann")
+  hall.unseat_sleeper(edit tx, "fjord")
+  expect not hall.outboxes.has_output("ann")
+}

@@ -679,3 +679,14 @@ test "a join that's refused for coming too soon unseats no computer giant" with 
     expect send("ann", "tables") == "At fjord: ann, easy-1, easy-2, easy-3, easy-4.\n"
   })
 }
+
+test "when two people go at once, the computer giants between them both move" with scenarios {
+  with_server(() => {
+    for name in ["ann", "bob"] { _ = send(name, "{name}\njoin\nbot") }
+    _ = send("cy", "cy\njoin\nstart")
+    _ = simulate(only: [], () => tasks.all(() => send("ann", "leave"), () => close("bob")))
+    news = receive("cy")
+    expect news.count("easy-1 takes a ") == 1 and news.count("easy-2 takes a ") == 1
+    expect news.ends_with("Your turn: take DIE\n")
+  })
+}
