@@ -1,4 +1,5 @@
 // Plays whole five-giant games on the built server, at many tables at once, over real sockets.
+// Then checks that a table is still served while a player at another asks for hints nonstop.
 // The program's path is in PROGRAM, and a free port is in PORT.
 import exec
 import net
@@ -60,6 +61,39 @@ fn play_round(edit players: List<Player>, round: Int) {
   }
 }
 
+// Follows the hints against four hard giants, up to the first pick of the last round. That hint is
+// among the costliest, with an empty hand and a crowded sea.
+fn play_to_last_round(name: Str, port: net.Port) -> Player {
+  var player = Player { socket: net.connect("127.0.0.1", port) }
+  player.say("{name}\njoin {name}\n{"bot hard\n".repeat(seats - 1)}start")
+  for _ in 0..4 * (rounds - 1) {
+    _ = player.wait_for("Your turn")
+    player.say("hint")
+    _ = player.wait_for("\n")
+    player.say(player.wait_for(":"))
+  }
+
+  _ = player.wait_for("Round {rounds} of {rounds}")
+  _ = player.wait_for("Your turn")
+  player
+}
+
+// The bystander's 10 replies have to come before the end of the pest's 500 hints. That compares
+// the two without a clock, so it means the same on a slow machine.
+fn check_nonstop_hints(port: net.Port) {
+  var pest = play_to_last_round("pest", port), bystander = play_to_last_round("bystander", port)
+  pest.say("{"hint\n".repeat(500)}leave\njoin done")
+  _ = pest.wait_for(" with ")
+  for _ in 0..10 {
+    bystander.say("tables\nlook")
+    if bystander.wait_for("Your turn").contains("At done: pest.") {
+      panic("one player's hints held up another table")
+    }
+  }
+
+  _ = pest.wait_for("At done: pest.")
+}
+
 fn main() {
   program = Env.get("PROGRAM") else panic("PROGRAM isn't set")
   port = settings.port("PORT") else panic("PORT isn't set")
@@ -80,5 +114,6 @@ fn main() {
     for edit player in players { _ = player.wait_for("The game is over") }
   })
 
+  check_nonstop_hints(port)
   if exec.stop(server, :term, 10s) is not :exited(0) { panic("the server didn't stop cleanly") }
 }
