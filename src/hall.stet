@@ -29,12 +29,14 @@ fn Player.is_person(self) -> Bool { @level is none }
 
 // The players at one table, in the order that they sat down. While they have a game, they are its
 // giants.
-data Party {
+type Party {
   players: List<Player>,
   game: Game? = none,
   turn_deadline: MonotonicTime? = none,
   arrivals: Bucket,
 }
+  // Every table has a person at it.
+  claim any player in @players { player.level is none }
 
 pub type Hall {
   pub outboxes: Outboxes = Outboxes(),
@@ -57,6 +59,18 @@ pub table Refusal  | reason: Str {
   no_game          | "the game hasn't begun. Try: start"
 }
 
+spec fn Hall.waits_only_for_people(self) -> Bool {
+  every table_name: Text {
+    if @parties.get(table_name) is some(party) { not party.waits_for_bot() }
+  }
+}
+
+spec fn Hall.keeps_other_tables(self, before: Hall, table_name: Str) -> Bool {
+  every other: Text {
+    if other != table_name { identical(@parties.get(other), before.parties.get(other)) }
+  }
+}
+
 fn Hall.visit_tables(edit self, edit visitor: Visitor) {
   @outboxes.visit(edit visitor)
   @parties.visit(edit visitor)
@@ -75,11 +89,15 @@ pub fn Hall.enter(edit self, edit tx: Tx, name: Str) -> Bool {
 }
 
 pub fn Hall.exit(edit self, edit tx: Tx, name: Str) {
+  claim if succeeds and (old self).waits_only_for_people() { @waits_only_for_people() }
+
   if @table_of.has(name) { @unseat(edit tx, name) }
   @outboxes.close(name)
 }
 
 pub fn Hall.obey(edit self, edit tx: Tx, name: Str, order: Command) {
+  claim if succeeds and (old self).waits_only_for_people() { @waits_only_for_people() }
+
   match order {
     :tables => @outboxes.tell(edit tx, name, @list_tables())
     :join(table_name) => @join(edit tx, name, table_name)
@@ -126,6 +144,12 @@ fn Party.name_for_bot(self, level: Level) -> Text {
   "{level.name}-{number}"
 }
 
+spec fn Party.waits_for_bot(self) -> Bool {
+  @game is some(current)
+    and current.mover() is some(mover)
+    and not any player in @players { player.name == mover.name and player.level is none }
+}
+
 // The name and level of the mover, if that's a computer giant.
 fn Party.bot_to_move(self) -> (Text, Level)? {
   mover = try @game?.mover()
@@ -164,6 +188,8 @@ fn Hall.tell_table(edit self, edit tx: Tx, table_name: Str, message: Str) {
 }
 
 fn Hall.join(edit self, edit tx: Tx, name: Str, table_name: Str) {
+  claim if succeeds and (old self).waits_only_for_people() { @waits_only_for_people() }
+
   if @table_of.has(name) { fail Refusal.already_seated }
   if edit @parties.get_to_edit(table_name) is some(party) {
     if party.refusal_to_join() is some(refusal) { fail refusal }
@@ -221,6 +247,8 @@ fn Hall.unseat(edit self, edit tx: Tx, name: Str) {
 
 // A table vanishes with its last person, and so does its game.
 fn Hall.remove_player(edit self, edit tx: Tx, table_name: Str, name: Str) {
+  claim if succeeds and (old self).waits_only_for_people() { @waits_only_for_people() }
+
   @tell_table(edit tx, table_name, "{name} leaves the table.")
   edit party = @parties.at_to_edit(table_name)
   stayers = party.players.filter(player => player.name != name)
@@ -273,6 +301,8 @@ fn Hall.take_turn(edit self, edit tx: Tx, name: Str, move: Move) {
 
 // People and computer giants both move through here, so the same rules and words apply to each.
 fn Hall.make_move(edit self, edit tx: Tx, table_name: Str, name: Str, move: Move) {
+  claim @keeps_other_tables(old self, table_name)
+
   match move {
     :draft(die) => @draft(edit tx, table_name, name, die)
     :throw(throw) => @throw_stone(edit tx, table_name, name, throw)
@@ -305,7 +335,15 @@ fn Hall.throw_stone(edit self, edit tx: Tx, table_name: Str, name: Str, throw: T
 // Follows a game's start, a person's move or a departure, and makes the computer giants' moves
 // until it's a person's turn or the game is over.
 fn Hall.play_on(edit self, edit tx: Tx, table_name: Str) {
+  claim if succeeds {
+    @parties.get(table_name) is some(party) and not party.waits_for_bot()
+  }
+
+  claim @keeps_other_tables(old self, table_name)
+
   loop {
+    invariant @keeps_other_tables(old self, table_name)
+
     @announce_turn(edit tx, table_name)
     (name, level) = @parties.at(table_name).bot_to_move() else return
     @make_move(edit tx, table_name, name, bot.choose_move(level, @game_at(table_name))) catch _ {
@@ -316,6 +354,8 @@ fn Hall.play_on(edit self, edit tx: Tx, table_name: Str) {
 
 // Tells the table what comes next, and clears a finished game.
 fn Hall.announce_turn(edit self, edit tx: Tx, table_name: Str) {
+  claim @keeps_other_tables(old self, table_name)
+
   edit party = @parties.at_to_edit(table_name)
   current = party.game else panic("only a table with a game has turns")
   for person in party.people() {
@@ -338,6 +378,8 @@ fn Hall.overdue_tables(self, now: MonotonicTime) -> List<Text> {
 
 // Unseats the table's mover, if they have run out of time for their turn.
 fn Hall.unseat_sleeper(edit self, edit tx: Tx, table_name: Str) {
+  claim if succeeds and (old self).waits_only_for_people() { @waits_only_for_people() }
+
   party = @parties.get(table_name) else return
   if not party.is_overdue(Clock.monotonic()) { return }
 
