@@ -159,7 +159,8 @@ fn Party.bot_to_move(self) -> (Text, Level)? {
 
 fn Party.refusal_to_join(self) -> Refusal? {
   if @game is not none { return :table_is_playing }
-  if @players.count(player => player.is_person()) >= max_giants { :table_is_full } else { none }
+  if @players.size < max_giants { return none }
+  if @players.all(player => player.is_person()) { :table_is_full } else { none }
 }
 
 // People come first, so at a full table the computer giant that sat down last makes way for one.
