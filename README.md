@@ -1,6 +1,6 @@
 # Giants Skimming Millstones
 
-A dice-drafting game for two to five players, served over TCP to any line-by-line client.
+A dice-drafting game for two to five giants, played by people or the computer, and served over TCP to any line-by-line client.
 
 Giants on different shores of a hexagonal sea draft three dice each from a common roll, and spend them on a millstone's strength, angle and spin. The stone skims in shrinking hops, rings bell buoys, glances off islands, and becomes an island where it sinks. Bells score, and so does the stone that completes a causeway between two shores.
 
@@ -13,14 +13,16 @@ Add `--seed 7`, or any other number, for the same seas and dice on each run. Gam
 
 ## Playing
 
-Each player connects with a client such as `nc 127.0.0.1 7000`, types a name, and types `join`. When everyone is there, one of them types `start`.
+Each player connects with a client such as `nc 127.0.0.1 7000`, types a name, and types `join`. When everyone is there, one of them types `start`. To play alone, type `bot` first.
 
 | Command | What it does |
 |-|-|
 | `rules`, `help` | Explain the game, and list the commands |
 | `tables`, `join [TABLE]`, `leave` | Find a table, sit at one or make one, and get up |
+| `bot [easy\|hard]`, `dismiss NAME` | Seat a computer giant at your table, and make one leave |
 | `start` | Begins a game at your table |
 | `look` | Shows the sea, the scores and whose turn it is |
+| `hint` | Lists your moves on your turn, with the best one first |
 | `take DIE` | Drafts a die that shows that number |
 | `preview STRENGTH ANGLE SPIN` | Compares that throw from the five spots on your shore |
 | `preview STRENGTH ANGLE SPIN SPOT` | Plots it. You can preview any dice, even out of turn |
@@ -51,6 +53,30 @@ K            sw  ^   .   .   .   .   ^   se
 That's 3 points.
 ```
 
+### Hints
+
+The *best* of some throws is the one that scores most from your shore, on the sea as it is now. Among equals, a stone that stays in the sea beats one that runs aground, and then the lowest strength wins, then the lowest angle, spin and spot. Only you see your hint, and it changes nothing, not even your ten minutes.
+
+In the draft, a hint has a line for each different number in the roll. That gives the best throw that uses your dice, that die, and enough others from the roll to make three, as its strength, angle, spin and spot. The most points come first, then the number with fewer dice in the roll, then the higher number. The first hint in the game above is:
+
+```
+  take 5: 4 points with 5 3 2 4
+  take 3: 4 points with 5 3 2 4
+  take 2: 4 points with 5 3 2 4
+  take 1: 3 points with 5 1 1 4
+```
+
+When it's time to throw, it has a line for each different order of your dice, from its best spot, with the best throw first, as in `throw 5 2 1 4: 3 points`.
+
+### Computer giants
+
+A hard giant makes the move on the first line of the hint that it would get. An easy one takes the lowest die, and throws as a hard one does. They move as soon as their turn comes, and with `--seed`, the seas and dice are the same as if people had made those moves.
+
+- Anyone at a table can seat or dismiss one between games. A plain `bot` is easy.
+- Each is named by its level and the lowest number that's free at its table, as in `hard-1`, and counts toward the two to five.
+- People come first. If someone joins a full table between games, the computer giant that was seated last leaves, so `tables` lists such a table.
+- They stay seated after a game. A game goes on while it has two giants, at least one of them a person. When the last person leaves, hangs up or falls asleep, the table and its game vanish.
+
 ## What's proved
 
 These hold for every sea, throw and game, in calls that don't panic.
@@ -77,17 +103,26 @@ These hold for every sea, throw and game, in calls that don't panic.
 - A move is accepted exactly when it comes from the giant whose turn it is, in the right phase, with a die that's in the roll or the three that they hold. A drafted die goes from the roll to that giant's hand, and a refused move changes nothing.
 - Until a game is over, somebody has a legal move. Each move leaves exactly one fewer to make, and a giant's leaving neither adds to the others' moves nor takes from them, unless it leaves one giant, which ends the game. That a player who won't move is unseated is only tested.
 
-These proofs are about one game, and know a giant by name. That names are unique, and that each command reaches its sender's game, is only tested.
+**Hints and computer giants**
+
+- Each line of a hint has a throw that the line allows, with the points that its preview has, and no throw that the line allows scores more. In the draft, no die that leads to a throw is left out, and the first line has the most points. The tie-breaks, the rest of the lines' order, that each order of a hand gets just one line, and printing the mover's hint are only tested.
+- A computer giant chooses a die that's in the roll during the draft, and after it a throw of the three dice that it holds. That it always finds a move, and which one, are only tested.
+- No command, hang-up or sleeper leaves a game waiting for a computer giant. That the computer giants' moves come to an end is only tested.
+- Every table has a person in one of its seats. That they're still connected is only tested.
+
+These proofs know a giant by name. That names are unique, and that each command reaches its sender's game, is only tested.
 
 ## What else is only tested
 
 - Where the beaches are, the starting islands and buoys, and that two buoys never share a cell.
 - Everything that players type and read, including that a throw prints just what its preview did, and that the comparison of five spots agrees with the full previews.
 - Names and tables, under random commands: a table's players are its game's giants, and nothing that's done at one table reaches another.
+- Seating, naming and dismissing computer giants, and that a game against one reads just like a game against a person.
+- That other tables are served during one player's nonstop hints. They wait for about one hint, which takes up to a few milliseconds.
 - Players who act at once, stall, stop reading or flood a table, and shutting down. These run on a simulated network, and test/run.stet plays 60 full tables at once on the built server.
 
 ## What's checked as it runs
 
-Each new game checks that it has two to five giants. That the hall turns away a lone start or a sixth player before then is only tested.
+Each new game checks that it has two to five giants. That the hall turns away a lone start or a sixth giant before then is only tested.
 
 The server isn't proved free of panics. A panic in a command ends only that player's connection, and the command has no effect.
