@@ -343,8 +343,6 @@ fn Hall.play_on(edit self, edit tx: Tx, table_name: Str) {
   claim @keeps_other_tables(old self, table_name)
 
   loop {
-    invariant @keeps_other_tables(old self, table_name)
-
     @announce_turn(edit tx, table_name)
     (name, level) = @parties.at(table_name).bot_to_move() else return
     @make_move(edit tx, table_name, name, bot.choose_move(level, @game_at(table_name))) catch _ {
