@@ -2,7 +2,7 @@
 
 ## Open questions about the spec
 
-None.
+- Is it right to refuse a flood of talk? The ticket for `say` gives no limit, but with none, one player's nonstop talk would disconnect a slow reader, against rule 8. So a table limits its talk, as the other rules below say, at a pace far above anyone's typing. Delaying the flood instead would delay the speaker's moves too.
 
 ## Rules that must always hold
 
@@ -17,10 +17,13 @@ None.
 9. A hint shows the points that its throw's preview does, and no throw that its line allows scores more.
 10. A computer giant makes only moves that a person in its seat could, and a game never stays waiting for one.
 11. Every table has a person at it.
+12. What I say reaches only my own table, on one line that begins with my name.
+13. People who sit together see the same talk, in the same order.
+14. Talk changes nothing in a game, not even anybody's ten minutes.
 
 ## Other rules
 
-The rules of play, with their numbers, are what the `rules` command prints (src/help.stet). README.md has those for computer giants and hints. Besides those:
+The rules of play, with their numbers, are what the `rules` command prints (src/help.stet). README.md has those for talk, computer giants and hints. Besides those:
 
 - Two giants play 12 rounds, three play 9, four play 8 and five play 5, so that each leads equally often. A round's leader is whoever takes its first die. The lead passes clockwise from them each round, and the draft and the throws go in the same order.
 - A roll has three fair six-sided dice for each giant who is still in the game, and one spare.
@@ -38,6 +41,7 @@ The rules of play, with their numbers, are what the `rules` command prints (src/
 - Only a turn has a time limit. A silent player may wait at a table forever, and keeps their connection when the server is full.
 - Anyone at a table may start its game, and nobody can join while it's under way. Afterward the players stay seated. A plain `join` goes to the table "fjord".
 - A table lets 20 giants sit down in a burst, and then one a second. A `join` or a `bot` beyond that is refused, with advice to try again. A refused command unseats nobody.
+- Talk is counted in the bytes that each listener is sent. Each seat may use 1,000 in a burst, and then 100 a second. Beyond that, the table shares 20,000 in a burst, and then 2,000 a second. A `say` that fits in neither is refused, with advice to try again. A person with nobody else to hear them has no limit.
 - One player's nonstop hints don't noticeably slow other tables.
 - A player's or a table's name is 1 to 16 ASCII letters or digits, so no person can have a computer giant's name. Case is ignored in names and commands.
 - `tables` lists the first 50 by name, and counts the rest.
