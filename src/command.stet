@@ -6,6 +6,7 @@ import ./grid { Spot }
 const default_table = "fjord"
 const max_name_size = 16
 pub const name_rule = "a name is 1 to {max_name_size} letters or digits"
+const spaces_and_tabs = ascii_set(" \t")
 
 pub type Command =
   | tables
@@ -20,6 +21,7 @@ pub type Command =
   | preview(Throw)
   | compare(List<Throw>)
   | throw(Throw)
+  | say(remark: Text)
   | rules
   | help
   | quit
@@ -53,6 +55,7 @@ pub fn parse(line: Str) -> Command {
     ["preview", ..] | ["throw", ..] => fail BadCommand {
       advice: "give the strength, angle, spin and spot, as in: preview 5 2 4 3",
     }
+    ["say", ..] => :say(parse_remark(line.trim_start()["say".size..]))
     ["rules"] => :rules
     ["help"] => :help
     ["quit"] => :quit
@@ -73,6 +76,22 @@ fn parse_die(word: Str) -> Die {
   if word.parse_digits(10) is some(number) and Die.of(number) is some(die) { return die }
   fail BadCommand { advice: "a die is a number from 1 to 6." }
 }
+
+// With a control character, a remark could hide its speaker's name, or pass for a line of its own.
+fn parse_remark(text: Str) -> Text {
+  remark = text.trim_chars(spaces_and_tabs)
+  if remark.is_empty() {
+    fail BadCommand { advice: "give something to say, as in: say hello" }
+  }
+
+  if remark.chars.any(is_control) {
+    fail BadCommand { advice: "you can't say a tab or another control character. Try plain text." }
+  }
+
+  remark
+}
+
+fn is_control(char: Char) -> Bool { char is '\u{0}'..='\u{1f}' | '\u{7f}'..='\u{9f}' }
 
 // Other players see a name, so it can't hold anything that could pass for the server's own words.
 // Nor can it have a hyphen, as a computer giant's does.

@@ -42,3 +42,26 @@ test "a throw needs three dice and a spot from 1 to 5" {
   numbers = each("", "1 2 3", "1 2 3 0", "1 2 3 6", "7 2 3 1", "1 2 3 4 5")
   expect parse("throw {numbers}") fails BadCommand { .. }
 }
+
+expect parse(" \tSaY\t Take  5 \t") == :say("Take  5")
+expect parse("say say") == :say("say")
+expect parse("say \t ") fails BadCommand { .. }
+expect parse("sayhello") fails BadCommand { .. }
+
+test "a remark may hold any character but a control, wherever it stands" {
+  for code in 0..0x200 {
+    char = Char.of(u32(code)) else panic("these are all characters")
+    if char is ' ' | '\t' { continue }
+    for remark in ["{char}a", "a{char}b", "a{char}", "{char}"] {
+      if code < 32 or 127 <= code < 160 {
+        expect parse("say {remark}") fails BadCommand { .. }
+      } else {
+        expect parse("say {remark}") == :say(remark)
+      }
+    }
+  }
+}
+
+test "only a space or a tab can part say from its remark" {
+  expect parse("say{each("\r", "\u{b}", "\u{c}", "\u{a0}")}hello") fails BadCommand { .. }
+}

@@ -111,6 +111,7 @@ pub fn Hall.obey(edit self, edit tx: Tx, name: Str, order: Command) {
     :preview(throw) => @show(edit tx, name, current => report.preview(current, name, throw))
     :compare(throws) => @show(edit tx, name, current => report.comparison(current, name, throws))
     :throw(throw) => @take_turn(edit tx, name, :throw(throw))
+    :say(remark) => @say(edit tx, name, remark)
     :rules => @outboxes.tell(edit tx, name, help.rules)
     :help => @outboxes.tell(edit tx, name, help.commands)
     :quit => @outboxes.say_goodbye(edit tx, name)
@@ -186,6 +187,10 @@ fn Hall.describe_table(self, table_name: Str) -> Text {
 
 fn Hall.tell_table(edit self, edit tx: Tx, table_name: Str, message: Str) {
   for person in @parties.at(table_name).people() { @outboxes.tell(edit tx, person, message) }
+}
+
+fn Hall.say(edit self, edit tx: Tx, name: Str, remark: Str) {
+  @tell_table(edit tx, @table_name(name), "{name} says: {remark}")
 }
 
 fn Hall.join(edit self, edit tx: Tx, name: Str, table_name: Str) {

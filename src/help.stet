@@ -13,6 +13,7 @@ pub const commands = """
     preview S A P       compare a strength, angle and spin from all five spots
     preview S A P SPOT  plot that throw, with any dice and at any time
     throw S A P SPOT    throw it, with the three dice that you hold
+    say TEXT            say something to everyone at your table, at any time
     leave               leave your table
     rules               explain the game
     help                show this list

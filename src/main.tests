@@ -690,3 +690,133 @@ test "when two people go at once, the computer giants between them both move" wi
     expect news.ends_with("Your turn: take DIE\n")
   })
 }
+
+test "talk reaches just those who are at the speaker's table" with scenarios {
+  with_seed_7(() => {
+    seat(["ann", "bob"])
+    _ = send("cy", "cy\njoin cove")
+    enter("di")
+    expect send("ann", "SAY   Wait for Di,  OK?  \r") == "ann says: Wait for Di,  OK?\n"
+    expect receive("bob") == "ann says: Wait for Di,  OK?\n"
+    expect receive("cy") == "" and receive("di") == ""
+    expect send("di", "join") == "di sits down. At fjord: ann, bob, di. When all are here: start\n"
+    expect send("di", "help").contains("\n  say TEXT ")
+  })
+}
+
+test "only the speaker hears that their talk is refused" with scenarios {
+  with_seed_7(() => {
+    seat(["ann", "bob"])
+    enter("di")
+    expect send("di", "say hello") == "Sorry, you aren't at a table. Try: join\n"
+    for line in ["say", "say   "] {
+      expect send("ann", line) == "Sorry, give something to say, as in: say hello\n"
+    }
+
+    for remark in ["a\tb", "a\rbob takes a 6.", "\u{1b}[2J", "a\u{9b}", "a\r\r"] {
+      expect send("ann", "say {remark}")
+        == "Sorry, you can't say a tab or another control character. Try plain text.\n"
+    }
+
+    expect send("ann", "sayhello") == "Sorry, that isn't a command. Try: help\n"
+    expect receive("bob") == ""
+    expect send("ann", "tables") == "At fjord: ann, bob.\n"
+  })
+}
+
+// Expects the speaker and the listener each to get exactly this line, byte for byte.
+fn expect_talk(speaker: Str, typed: [u8], listener: Str, heard: Str) {
+  expect write_bytes(speaker, concat([typed, "\n"]), 1s).bytes() == "{heard}\n"
+  expect write_bytes(listener, "", 1s).bytes() == "{heard}\n"
+}
+
+test "talk may be in any language, and fill a whole line" with scenarios {
+  with_seed_7(() => {
+    seat(["ann", "bob"])
+    expect_talk("ann", "say Skål, 巨人!", "bob", "ann says: Skål, 巨人!")
+    expect_talk("bob", concat(["say sk", [0xe5], "l"]), "ann", "bob says: sk\u{fffd}l")
+
+    longest = "x".repeat(252)
+    expect_talk("ann", "say {longest}", "bob", "ann says: {longest}")
+    expect_talk("ann", "say {longest}\r", "bob", "ann says: {longest}")
+    garbage = concat(["say ", List.filled(252, u8(0x9b))])
+    expect_talk("ann", garbage, "bob", "ann says: {"\u{fffd}".repeat(252)}")
+
+    expect send("ann", "say {longest}x") == "Sorry, that line is too long. Goodbye.\n"
+    expect receive("bob") == "ann leaves the table.\n"
+  })
+}
+
+test "talk is never a move, on anyone's turn" with scenarios {
+  with_seed_7(() => {
+    _ = send("ann", "ann\njoin\nbot hard")
+    _ = send("bob", "bob\njoin")
+    _ = send("ann", "start")
+    _ = receive("bob")
+    before = send("ann", "look\nhint")
+    expect_talk("bob", "say your go", "ann", "bob says: your go")
+    expect_talk("ann", "say take 5", "bob", "ann says: take 5")
+    expect send("ann", "look\nhint") == before
+  })
+}
+
+test "talk buys no time, and ends for a sleeper with their seat" with scenarios {
+  with_seed_7(() => {
+    _ = start_game(["ann", "bob"])
+    wait(510s)
+    expect_talk("ann", "say thinking", "bob", "ann says: thinking")
+    expect_talk("bob", "say hurry up", "ann", "bob says: hurry up")
+    wait(80s)
+    expect receive("ann") == ""
+    wait(15s)
+    expect receive("ann") == "ann has fallen asleep.\nann leaves the table.\n"
+    expect receive("bob").contains("The game is over: bob wins!")
+
+    expect send("bob", "say oh well") == "bob says: oh well\n"
+    expect send("ann", "say sorry") == "Sorry, you aren't at a table. Try: join\n"
+    expect receive("bob") == ""
+  })
+}
+
+test "a game with talk reads just like one without, apart from the talk" with scenarios {
+  with_seed_7(() => {
+    silent = send("ann", "ann\njoin\nbot hard\nstart") + play_by_hints(["ann"])
+    close("ann")
+    send_sigterm()
+    scenarios.start(["--listen", "127.0.0.1:8090", "--seed", "7"])
+
+    var story = send("ann", "ann\njoin\nbot hard\nstart")
+    for _ in 0..12 {
+      wait(3s)
+      expect send("ann", "say here goes") == "ann says: here goes\n"
+      for _ in 0..4 { story.add(send("ann", send("ann", "hint").cut(':').0)) }
+    }
+
+    expect story == silent
+    expect story.contains("ann wins!\n  ann (north): 42 points\n  hard-1 (south): 39 points\n")
+    expect send("ann", "say again?") == "ann says: again?\n"
+  })
+}
+
+test "people who talk at once all hear the same talk, in the same order" with scenarios {
+  with_server(() => {
+    names: List<Str> = ["ann", "bob", "cy"]
+    seat(names)
+    replies = simulate(only: [], () => tasks.map(names, name => send(name, "say 1\nsay 2\nsay 3")))
+    heard = List.filled_by(3, i => replies[i] + receive(names[i]))
+    expect heard[1] == heard[0] and heard[2] == heard[0]
+    for name in names {
+      expect heard[0].lines().filter(line => line.starts_with(name))
+        == ["{name} says: 1", "{name} says: 2", "{name} says: 3"]
+    }
+  })
+}
+
+test "talk doesn't disturb a line that a listener is partway through typing" with scenarios {
+  with_server(() => {
+    seat(["ann", "bob"])
+    _ = write_bytes("bob", concat(["say sk", [0xc3]]), 1s)
+    expect_talk("ann", "say well?", "bob", "ann says: well?")
+    expect_talk("bob", concat([[0xa5], "l"]), "ann", "bob says: skål")
+  })
+}
