@@ -4,6 +4,7 @@ import random { Rng }
 import rate_limit { Bucket, BucketLimit }
 import shared_state { SharedState, Table, Tx, Visitor }
 import tasks
+import ./airtime { Airtime }
 import ./bot { Level, Move }
 import ./command { Command }
 import ./flight { Die, Throw }
@@ -16,7 +17,7 @@ const max_tables_listed = 50
 const turn_limit = 10m
 
 // A game waits for each person in it, so only new arrivals can keep a table's news coming. This
-// keeps that news too slow to fill a reader's outbox.
+// keeps that news too slow to fill a reader's outbox, as Airtime does for talk.
 const arrival_limit = BucketLimit { n: 1, per: 1s, burst: 20 }
 
 pub shared port SharedHall = SharedState<Hall>
@@ -34,6 +35,7 @@ type Party {
   game: Game? = none,
   turn_deadline: MonotonicTime? = none,
   arrivals: Bucket,
+  airtime: Airtime,
 }
   // Every table has a person at it.
   claim any player in @players { player.level is none }
@@ -51,6 +53,7 @@ pub table Refusal  | reason: Str {
   table_is_full    | "that table is full. Try: join TABLE, with another name"
   table_is_playing | "that table has begun its game. Try: join TABLE, with another name"
   table_is_busy    | "too many have just come and gone at that table. Try again in a second."
+  too_much_talk    | "that's more talk than your table can follow. Try again in a few seconds."
   game_in_progress | "the game has already begun."
   seats_are_fixed  | "computer giants come and go between games. Try again after this one."
   no_seat_for_bot  | "your table is full. Try: start"
@@ -119,14 +122,23 @@ pub fn Hall.obey(edit self, edit tx: Tx, name: Str, order: Command) {
 }
 
 fn Party.new(founder: Str) -> Party {
-  arrivals = Bucket.full(arrival_limit, Clock.monotonic())
-  var party = Party { players: [Player { name: founder }], arrivals }
+  now = Clock.monotonic()
+  arrivals = Bucket.full(arrival_limit, now)
+  var party = Party { players: [Player { name: founder }], arrivals, airtime: Airtime(now) }
   party.count_arrival()
   party
 }
 
 fn Party.count_arrival(edit self) {
   if @arrivals.try_take(arrival_limit, Clock.monotonic()) is :wait(_) { fail Refusal.table_is_busy }
+}
+
+fn Party.count_talk(edit self, speaker: Str, line: Str) {
+  if @people().size == 1 { return }  // There's nobody else to fall behind.
+  seat = @players.find_where(player => player.name == speaker) else panic("a speaker has no seat")
+  if not @airtime.spend(seat, line.size + "\n".size, Clock.monotonic()) {
+    fail Refusal.too_much_talk
+  }
 }
 
 fn Party.names(self) -> List<Text> { @players.map(player => player.name) }
@@ -190,7 +202,10 @@ fn Hall.tell_table(edit self, edit tx: Tx, table_name: Str, message: Str) {
 }
 
 fn Hall.say(edit self, edit tx: Tx, name: Str, remark: Str) {
-  @tell_table(edit tx, @table_name(name), "{name} says: {remark}")
+  table_name = @table_name(name)
+  line = "{name} says: {remark}"
+  @parties.at_to_edit(table_name).count_talk(name, line)
+  @tell_table(edit tx, table_name, line)
 }
 
 fn Hall.join(edit self, edit tx: Tx, name: Str, table_name: Str) {

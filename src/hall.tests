@@ -127,6 +127,45 @@ test "whatever the others do, a player who reads 4 KB a second never falls far b
   }
 }
 
+// Each leaver and each start has the sea drawn again, which is the most news that an arrival buys.
+fn Hall.make_most_noise(edit self, edit tx: Tx, pests: [Text], remark: Str) {
+  for pest in pests {
+    for _ in 0..100 {
+      @obey(edit tx, pest, :say(remark)) catch _ { break }
+    }
+  }
+
+  @obey(edit tx, pests[0], :start) catch _ {}
+  for order in [Command.leave, :join("fjord")] {
+    for pest in pests {
+      @obey(edit tx, pest, order) catch _ {}
+    }
+  }
+}
+
+test "the most talk and the most news together leave room in a slow reader's outbox" {
+  pest_count = each(1..=4)
+  remark = each("x".repeat(252), "\u{fffd}".repeat(252))
+  var hall = Hall { seeds: random.new(1) }, tx = Tx.for_test()
+  names = List.filled_by(1 + pest_count, i => "giant{i.zero_pad(11)}")
+  for name in names {
+    expect hall.enter(edit tx, name)
+    hall.obey(edit tx, name, :join("fjord"))
+  }
+
+  _ = tasks.sleep(1m)
+  var unread = 0
+  for _ in 0..30 {
+    for _ in 0..25 { hall.make_most_noise(edit tx, names[1..], remark) }
+    for pest in names[1..] { _ = hall.outboxes.collect(pest) }
+    unread += hall.outboxes.collect(names[0]).text.size
+    expect unread < 56_000
+
+    _ = tasks.sleep(4s)
+    unread = max(unread - 16_000, 0)
+  }
+}
+
 test "nobody is unseated at an overdue table that moves on, or vanishes, before it's reached" {
   var hall = Hall { seeds: random.new(1) }, tx = Tx.for_test()
   expect hall.enter(edit tx, "ann")

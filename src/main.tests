@@ -820,3 +820,53 @@ test "talk doesn't disturb a line that a listener is partway through typing" wit
     expect_talk("bob", concat([[0xa5], "l"]), "ann", "bob says: skål")
   })
 }
+
+test "nonstop talk can't disconnect a listener who reads 4 KB a second" with scenarios {
+  with_server(() => {
+    seat(["ann", "pest"])
+    for _ in 0..4 {
+      // Ann leaves her connection alone for as long as it takes to read what she was last sent.
+      for _ in 0..10 { _ = send("pest", "say {"x".repeat(252)}\n".repeat(100)) }
+      reply = write_bytes("ann", "", 1s)
+      expect not reply.is_closed()
+      wait(Duration.from_ms(reply.bytes().size / 4))
+    }
+
+    expect send("ann", "tables") == "At fjord: ann, pest.\n"
+  })
+}
+
+const talk_refusal =
+  "Sorry, that's more talk than your table can follow. Try again in a few seconds.\n"
+
+test "a flood of talk is cut short, but silences nobody else and delays no move" with scenarios {
+  with_seed_7(() => {
+    _ = start_game(["ann", "bob"])
+    line = "say {"x".repeat(239)}\n"  // Each listener is sent 250 bytes.
+    heard = "ann says: {"x".repeat(239)}\n".repeat(84)
+    reply = send("ann", line.repeat(100) + "take 5")
+    expect reply.starts_with(heard + talk_refusal.repeat(16) + "ann takes a 5.\n")
+    expect receive("bob").starts_with(heard + "ann takes a 5.\n")
+
+    _ = write_bytes("ann", line.repeat(10), 0s)
+    expect send("bob", line.repeat(4)).count("bob says: ") == 4
+    wait(1s)
+    expect send("ann", "say sorry").ends_with("ann says: sorry\n")
+  })
+}
+
+test "leaving and coming back buys no more talk" with scenarios {
+  with_server(() => {
+    seat(["ann", "bob"])
+    visit = "say {"x".repeat(239)}\n".repeat(20) + "leave\njoin\n"
+    expect send("bob", visit.repeat(10)).count("bob says: ") == 84
+  })
+}
+
+test "talk has no limit when no other person hears it" with scenarios {
+  with_server(() => {
+    _ = send("ann", "ann\njoin\nbot")
+    remark = "x".repeat(252)
+    expect send("ann", "say {remark}\n".repeat(200).trim()) == "ann says: {remark}\n".repeat(200)
+  })
+}
