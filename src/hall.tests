@@ -89,6 +89,33 @@ test "whatever players do, seats and games agree, and other tables are left alon
   }
 }
 
+test "whatever has gone before, talk reaches just the speaker's table, once each" (seed: u64) {
+  var hall = Hall { seeds: random.new(seed) }, tx = Tx.for_test(), rng = random.new(seed)
+  for name in guests { expect hall.enter(edit tx, name) }
+  for _ in 0..100 {
+    _ = tasks.sleep(1s)
+    actor = guests[rng.below(guests.size)]
+    hall.act_at_random(edit tx, actor, edit rng) catch _ {}
+    if rng.below(10) == 0 {
+      hall.obey(edit tx, actor, :bot(:easy)) catch _ {}
+    }
+
+    for name in guests { _ = hall.outboxes.collect(name) }
+
+    speaker = guests[rng.below(guests.size)]
+    if hall.table_of.has(speaker) {
+      hall.obey(edit tx, speaker, :say("Hello"))
+    } else {
+      expect hall.obey(edit tx, speaker, :say("Hello")) fails Refusal.not_seated
+    }
+
+    for name in guests {
+      hears = hall.table_of.has(name) and hall.table_of.get(name) == hall.table_of.get(speaker)
+      expect hall.outboxes.collect(name).text == if hears { "{speaker} says: Hello\n" } else { "" }
+    }
+  }
+}
+
 fn Hall.pester(edit self, edit tx: Tx, name: Str, edit rng: Rng) {
   match rng.below(5) {
     0 => {

@@ -1,5 +1,6 @@
 // Plays whole five-giant games on the built server, at many tables at once, over real sockets.
-// Then checks that a table is still served while a player at another asks for hints nonstop.
+// Then checks that a table is still served while a player at another asks for hints nonstop,
+// and that a flood of the longest talk disconnects nobody.
 // The program's path is in PROGRAM, and a free port is in PORT.
 import exec
 import net
@@ -94,6 +95,27 @@ fn check_nonstop_hints(port: net.Port) {
   _ = pest.wait_for("At done: pest.")
 }
 
+// Four players each send 2,000 lines that triple in size as they're decoded, while the fifth reads
+// nothing. All five then have to be seated still, and to have heard the same talk.
+fn check_flood_of_talk(edit players: List<Player>) {
+  line = concat(["say ", List.filled(252, u8(0xff)), "\n"])
+  var heard = List.filled(seats, Text())
+  for _ in 0..20 {
+    for seat in 1..seats {
+      for _ in 0..100 { players[seat].socket.add(line) }
+      players[seat].say("take 1")
+      heard[seat].add(players[seat].wait_for("Sorry, the game hasn't begun. Try: start\n"))
+    }
+  }
+
+  players[0].say("start")
+  for seat, edit player in players { heard[seat].add(player.wait_for(" starts the game.")) }
+  talk = heard.map(text => text.lines().filter(part => part.contains(" says: ")).join("\n"))
+  if talk[0].size < 20_000 { panic("too little of the talk was heard") }
+  if talk.any(text => text != talk[0]) { panic("players at one table heard different talk") }
+  if heard.any(text => text.contains("leaves the table")) { panic("talk disconnected a player") }
+}
+
 fn main() {
   program = Env.get("PROGRAM") else panic("PROGRAM isn't set")
   port = settings.port("PORT") else panic("PORT isn't set")
@@ -115,5 +137,6 @@ fn main() {
   })
 
   check_nonstop_hints(port)
+  check_flood_of_talk(edit tables[0])
   if exec.stop(server, :term, 10s) is not :exited(0) { panic("the server didn't stop cleanly") }
 }
