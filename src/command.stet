@@ -30,6 +30,10 @@ pub type Command =
 pub data BadCommand { advice: Text }
 
 pub fn parse(line: Str) -> Command {
+  claim if succeeds and result is :say(remark) {
+    not remark.is_empty() and remark.chars.all(char => 32 <= Int(char) < 127 or Int(char) >= 160)
+  }
+
   lowered = line.lower_ascii()
   match lowered.words().list() {
     ["tables"] => :tables

@@ -74,6 +74,24 @@ spec fn Hall.keeps_other_tables(self, before: Hall, table_name: Str) -> Bool {
   }
 }
 
+// Every seat, game and deadline is as it was, and so are the dice of games to come.
+spec fn Hall.differs_only_in_talk(self, before: Hall) -> Bool {
+  identical(self, Hall { ..before, outboxes: @outboxes, parties: @parties })
+    and every table_name: Text {
+      match (@parties.get(table_name), before.parties.get(table_name)) {
+        (some(now), some(was)) => identical(now, Party { ..was, airtime: now.airtime })
+        (none, none) => true
+        else => false
+      }
+    }
+}
+
+spec fn Hall.sits_with(self, name: Str, other: Str) -> Bool {
+  @table_of.get(name) is some(table_name)
+    and @parties.get(table_name) is some(party)
+    and any player in party.players { player.name == other and player.level is none }
+}
+
 fn Hall.visit_tables(edit self, edit visitor: Visitor) {
   @outboxes.visit(edit visitor)
   @parties.visit(edit visitor)
@@ -100,6 +118,7 @@ pub fn Hall.exit(edit self, edit tx: Tx, name: Str) {
 
 pub fn Hall.obey(edit self, edit tx: Tx, name: Str, order: Command) {
   claim if succeeds and (old self).waits_only_for_people() { @waits_only_for_people() }
+  claim if order is :say(_) { @differs_only_in_talk(old self) }
 
   match order {
     :tables => @outboxes.tell(edit tx, name, @list_tables())
@@ -202,6 +221,12 @@ fn Hall.tell_table(edit self, edit tx: Tx, table_name: Str, message: Str) {
 }
 
 fn Hall.say(edit self, edit tx: Tx, name: Str, remark: Str) {
+  claim @differs_only_in_talk(old self)
+  claim if fails { identical(@outboxes, old @outboxes) }
+  claim before Outboxes.tell(_, _, listener, message) {
+    (old self).sits_with(name, listener) and message == "{name} says: {remark}"
+  }
+
   table_name = @table_name(name)
   line = "{name} says: {remark}"
   @parties.at_to_edit(table_name).count_talk(name, line)
