@@ -20,6 +20,7 @@ Each player connects with a client such as `nc 127.0.0.1 7000`, types a name, an
 | `rules`, `help` | Explain the game, and list the commands |
 | `tables`, `join [TABLE]`, `leave` | Find a table, sit at one or make one, and get up |
 | `bot [easy\|hard]`, `dismiss NAME` | Seat a computer giant at your table, and make one leave |
+| `say TEXT` | Says something to everyone at your table |
 | `start` | Begins a game at your table |
 | `look` | Shows the sea, the scores and whose turn it is |
 | `hint` | Lists your moves on your turn, with the best one first |
@@ -52,6 +53,14 @@ K            sw  ^   .   .   .   .   ^   se
   (4) hops 2 and runs aground
 That's 3 points.
 ```
+
+### Talk
+
+`say Wait for Di, OK?` shows `ann says: Wait for Di, OK?` to every person at ann's table, including her. You can talk whenever you're seated, on anyone's turn, and it changes nothing in a game, not even anybody's ten minutes. Computer giants ignore it, and someone who sits down later doesn't see what was said before.
+
+- TEXT is the rest of the line, without the spaces and tabs around it. It may be in any language, in UTF-8, and other bytes show as U+FFFD. The whole line may have 256 bytes, and as with any command, a longer one closes your connection.
+- `say` is refused if you aren't seated, or if TEXT is empty or holds a control character, such as a tab or an escape.
+- A flood is refused too, so that it can't disconnect a slow reader. That takes about 20 KB of talk at once, or over 2 KB a second, and the others at the table can still talk at a typist's pace.
 
 ### Hints
 
@@ -110,6 +119,12 @@ These hold for every sea, throw and game, in calls that don't panic.
 - No command, hang-up or sleeper leaves a game waiting for a computer giant. That the computer giants' moves come to an end is only tested.
 - Every table has a person in one of its seats. That they're still connected is only tested.
 
+**Talk**
+
+- A `say` changes no game, seat or deadline, nor the dice of later games.
+- It's sent only to people at the speaker's table, as `NAME says: TEXT`, and a refused one is sent to nobody. That each of them gets it, once and in the same order, is only tested.
+- TEXT as it's read from a line is never empty, and has no control character, so it has no line feed or carriage return. That it's what was typed, and that other text is accepted, is only tested.
+
 These proofs know a giant by name. That names are unique, and that each command reaches its sender's game, is only tested.
 
 ## What else is only tested
@@ -118,6 +133,7 @@ These proofs know a giant by name. That names are unique, and that each command 
 - Everything that players type and read, including that a throw prints just what its preview did, and that the comparison of five spots agrees with the full previews.
 - Names and tables, under random commands: a table's players are its game's giants, and nothing that's done at one table reaches another.
 - Seating, naming and dismissing computer giants, and that a game against one reads just like a game against a person.
+- The limit on talk, and that the most talk and news together don't disconnect someone who reads 4 KB a second.
 - That other tables are served during one player's nonstop hints. They wait for about one hint, which takes up to a few milliseconds.
 - Players who act at once, stall, stop reading or flood a table, and shutting down. These run on a simulated network, and test/run.stet plays 60 full tables at once on the built server.
 
