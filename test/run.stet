@@ -80,11 +80,12 @@ fn play_to_last_round(name: Str, port: net.Port) -> Player {
 }
 
 // The bystander's 10 replies have to come before the end of the pest's 500 hints. That compares
-// the two without a clock, so it means the same on a slow machine.
+// the two without a clock, so it means the same on a slow machine. The bystander doesn't wait for
+// the pest's first hint: replies to lines sent together are held until they come to 64 KB, so the
+// first may arrive with the last.
 fn check_nonstop_hints(port: net.Port) {
   var pest = play_to_last_round("pest", port), bystander = play_to_last_round("bystander", port)
   pest.say("{"hint\n".repeat(500)}leave\njoin done")
-  _ = pest.wait_for(" with ")
   for _ in 0..10 {
     bystander.say("tables\nlook")
     if bystander.wait_for("Your turn").contains("At done: pest.") {
@@ -92,7 +93,7 @@ fn check_nonstop_hints(port: net.Port) {
     }
   }
 
-  _ = pest.wait_for("At done: pest.")
+  if pest.wait_for("At done: pest.").count(" with ") < 500 { panic("a hint went unanswered") }
 }
 
 // Four players each send 2,000 lines that triple in size as they're decoded, while the fifth reads
