@@ -88,12 +88,12 @@ A hard giant makes the move on the first line of the hint that it would get. An 
 
 ## What's proved
 
-These hold for every sea, throw and game, in calls that don't panic.
+These hold for every sea, throw and game, in calls that don't panic. The proofs stop short of the connections, so it's only tested that names are unique, that each command reaches its sender's game, and that each message is printed correctly and reaches just the people it's meant for.
 
 **A throw**
 
 - The first hop covers as many cells as the strength die shows, each later hop covers fewer than the one before, and every throw ends within six hops, aground or with a hop of one cell. How much the hops shrink, and which way they curve or glance, is only tested.
-- A throw has the same hops, bells and causeways as its preview on the same sea, and both start from that giant's own shore. Any path that's drawn for the table after a throw is that throw's. The drawing itself, and that everyone is sent it, are only tested.
+- A throw has the same hops, bells and causeways as its preview on the same sea, and both start from that giant's own shore. Any path that's drawn for the table after a throw is that throw's.
 - A throw adds just its own stone to the sea, where its last hop came down, or none if it runs aground. It moves the buoys that it rang, and no others. Nothing else changes a game's sea.
 
 **Scoring**
@@ -102,7 +102,7 @@ These hold for every sea, throw and game, in calls that don't panic.
 - A bell is worth the number of its hop, and a causeway 3, 5 or 7, by how far apart its shores are. A throw is worth their sum.
 - The thrower gains those points and spends their dice, and no other score or hand changes. Drafting changes no score.
 - When a giant leaves, the others keep their shores, dice and scores.
-- The winners are just the giants with the highest score.
+- The winners are the giants with the highest score, among those who are still in the game.
 
 **Turns**
 
@@ -110,22 +110,22 @@ These hold for every sea, throw and game, in calls that don't panic.
 - Two, three, four and five giants get 12, 9, 8 and 5 rounds. Each round's roll has three dice for each giant who is still there, and one spare. That the dice are fair is only tested.
 - The draft and the throws go around in the same order, and the lead passes on each round. Whoever takes a round's first die never starts the next round, even if others leave.
 - A move is accepted exactly when it comes from the giant whose turn it is, in the right phase, with a die that's in the roll or the three that they hold. A drafted die goes from the roll to that giant's hand, and a refused move changes nothing.
-- Until a game is over, somebody has a legal move. Each move leaves exactly one fewer to make, and a giant's leaving neither adds to the others' moves nor takes from them, unless it leaves one giant, which ends the game. That a player who won't move is unseated is only tested.
+- Until a game is over, somebody has a legal move. Each move brings the end one move closer. When a giant leaves, the others still get all their moves and no more, unless only one is left, which ends the game. That a player who won't move is unseated is only tested.
 
 **Hints and computer giants**
 
-- Each line of a hint has a throw that the line allows, with the points that its preview has, and no throw that the line allows scores more. In the draft, no die that leads to a throw is left out, and the first line has the most points. The tie-breaks, the rest of the lines' order, that each order of a hand gets just one line, and printing the mover's hint are only tested.
-- A computer giant chooses a die that's in the roll during the draft, and after it a throw of the three dice that it holds. That it always finds a move, and which one, are only tested.
+- Each throw in a hint shows the same points as its preview.
+- In the draft, a hint lists every die that could lead to a throw, with the highest-scoring throw that it could lead to. The first line has the most points. The order of the rest, and the tie-breaks, are only tested.
+- When it's time to throw, each line of a hint uses the dice that you hold, from a spot where that order of them scores most. That every order is listed, once and with the best first, is only tested.
+- A computer giant chooses a die that's in the roll during the draft, and after it a throw of the three dice that it holds. That it always finds a move, and which move it chooses, are only tested.
 - No command, hang-up or sleeper leaves a game waiting for a computer giant. That the computer giants' moves come to an end is only tested.
 - Every table has a person in one of its seats. That they're still connected is only tested.
 
 **Talk**
 
-- A `say` changes no game, seat or deadline, nor the dice of later games.
-- It's sent only to people at the speaker's table, as `NAME says: TEXT`, and a refused one is sent to nobody. That each of them gets it, once and in the same order, is only tested.
-- TEXT as it's read from a line is never empty, and has no control character, so it has no line feed or carriage return. That it's what was typed, and that other text is accepted, is only tested.
-
-These proofs know a giant by name. That names are unique, and that each command reaches its sender's game, is only tested.
+- A `say` itself changes no game, seat or deadline, nor the dice of later games. But a listener who falls too far behind in reading it is disconnected, and so is out of their game. That this never happens to someone who reads 4 KB a second is only tested.
+- It's addressed only to people at the speaker's table, as `NAME says: TEXT`, and a refused one goes to nobody. That each of them gets it, once and in the same order, is only tested.
+- TEXT is never empty, and has no control character, such as a line feed or a carriage return. A long remark can still wrap on your screen, so that its end looks like a line of its own. That TEXT is what was typed, and that all other text is accepted, is only tested.
 
 ## What else is only tested
 
