@@ -50,12 +50,19 @@ test "a bad first line closes the connection, but a player's typo doesn't" with 
   })
 }
 
-test "a line over the limit closes the connection" with scenarios {
+const long_line_refusal = "Sorry, that line is too long. Try a shorter one.\n"
+
+test "a line over the limit closes the connection before a name, and is only refused after one"
+    with scenarios {
   with_server(() => {
+    stranger = write_bytes("stranger", "{"x".repeat(300)}\n", 1s)
+    expect stranger.bytes().ends_with("name?\nSorry, that line is too long. Goodbye.\n")
+    expect stranger.is_closed()
+
     enter("ann")
     expect send("ann", "help".pad_end(256)).starts_with("Commands:\n")
     reply = write_bytes("ann", "{"help".pad_end(257)}\n", 1s)
-    expect reply.bytes() == "Sorry, that line is too long. Goodbye.\n" and reply.is_closed()
+    expect reply.bytes() == long_line_refusal and not reply.is_closed()
   })
 }
 
@@ -742,8 +749,8 @@ test "talk may be in any language, and fill a whole line" with scenarios {
     garbage = concat(["say ", List.filled(252, u8(0x9b))])
     expect_talk("ann", garbage, "bob", "ann says: {"\u{fffd}".repeat(252)}")
 
-    expect send("ann", "say {longest}x") == "Sorry, that line is too long. Goodbye.\n"
-    expect receive("bob") == "ann leaves the table.\n"
+    expect send("ann", "say {longest}x") == long_line_refusal
+    expect receive("bob") == ""
   })
 }
 
@@ -868,5 +875,34 @@ test "talk has no limit when no other person hears it" with scenarios {
     _ = send("ann", "ann\njoin\nbot")
     remark = "x".repeat(252)
     expect send("ann", "say {remark}\n".repeat(200).trim()) == "ann says: {remark}\n".repeat(200)
+  })
+}
+
+test "a line that's too long is refused once, and its sender plays on" with scenarios {
+  with_seed_7(() => {
+    _ = start_game(["ann", "bob"])
+    for line in [
+      "say {"巨".repeat(85)}",
+      "say {"x".repeat(253)}",
+      "take 5{" ".repeat(300)}",
+      "{"x".repeat(5_000_000)} quit",
+    ] {
+      expect send("ann", line) == long_line_refusal
+      expect receive("bob") == ""
+    }
+
+    longest = "x".repeat(252)
+    expect_talk("ann", "say {longest}\r", "bob", "ann says: {longest}")
+    expect send("ann", "take 5").starts_with("ann takes a 5.\n")
+  })
+}
+
+test "a player hears their table while they type a line that's too long" with scenarios {
+  with_seed_7(() => {
+    seat(["ann", "bob"])
+    _ = write_bytes("ann", "x".repeat(300), 1s)
+    expect_talk("bob", "say hello", "ann", "bob says: hello")
+    expect send("ann", "leave\nsay hi") == "{long_line_refusal}ann says: hi\n"
+    expect receive("bob") == "ann says: hi\n"
   })
 }
