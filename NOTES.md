@@ -20,6 +20,7 @@
 12. What I say reaches only my own table, on one line that begins with my name.
 13. People who sit together see the same talk, in the same order.
 14. Talk changes nothing in a game, not even anybody's ten minutes.
+15. Once I've given my name, a line that's too long is never obeyed, and never costs me my connection or seat.
 
 ## Other rules
 
@@ -45,4 +46,4 @@ The rules of play, with their numbers, are what the `rules` command prints (src/
 - One player's nonstop hints don't noticeably slow other tables.
 - A player's or a table's name is 1 to 16 ASCII letters or digits, so no person can have a computer giant's name. Case is ignored in names and commands.
 - `tables` lists the first 50 by name, and counts the rest.
-- A connection is closed after an invalid name, a line of over 256 bytes, or ten silent minutes before a name or partway through a line. So is one that falls 64 KB behind, or leaves the server unable to write for a minute.
+- A connection is closed after an invalid name, a line of over 256 bytes in place of a name, or ten silent minutes before a name or partway through a line. So is one that falls 64 KB behind, or leaves the server unable to write for a minute.

@@ -30,6 +30,8 @@ Each player connects with a client such as `nc 127.0.0.1 7000`, types a name, an
 | `throw STRENGTH ANGLE SPIN SPOT` | Throws it, with the three dice that you hold |
 | `quit` | Hangs up |
 
+A line may have 256 bytes. Once you've given your name, a longer one is refused when you end it, however long it is, and no part of it is obeyed or said. You keep your connection, seat and deadline, and hear your table while you type it.
+
 With `--seed 7`, the first player of the first game gets this from `preview 5 1 1 4`:
 
 ```
@@ -58,7 +60,7 @@ That's 3 points.
 
 `say Wait for Di, OK?` shows `ann says: Wait for Di, OK?` to every person at ann's table, including her. You can talk whenever you're seated, on anyone's turn, and it changes nothing in a game, not even anybody's ten minutes. Computer giants ignore it, and someone who sits down later doesn't see what was said before.
 
-- TEXT is the rest of the line, without the spaces and tabs around it. It may be in any language, in UTF-8, and other bytes show as U+FFFD. The whole line may have 256 bytes, and as with any command, a longer one closes your connection.
+- TEXT is the rest of the line, without the spaces and tabs around it. It may be in any language, in UTF-8, and other bytes show as U+FFFD. The whole line may have 256 bytes, and as with any command, a longer one is refused.
 - `say` is refused if you aren't seated, or if TEXT is empty or holds a control character, such as a tab or an escape.
 - A flood is refused too, so that it can't disconnect a slow reader. That takes about 20 KB of talk at once, or over 2 KB a second, and the others at the table can still talk at a typist's pace.
 
@@ -131,6 +133,7 @@ These hold for every sea, throw and game, in calls that don't panic. The proofs 
 
 - Where the beaches are, the starting islands and buoys, and that two buoys never share a cell.
 - Everything that players type and read, including that a throw prints just what its preview did, and that the comparison of five spots agrees with the full previews.
+- That a line that's too long is only refused, whatever its size and however it arrives.
 - Names and tables, under random commands: a table's players are its game's giants, and nothing that's done at one table reaches another.
 - Seating, naming and dismissing computer giants, and that a game against one reads just like a game against a person.
 - The limit on talk, and that the most talk and news together don't disconnect someone who reads 4 KB a second.

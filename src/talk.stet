@@ -29,19 +29,41 @@ fn exit_hall(name: Str) {
 pub fn handle_connection(edit connection: listener.Connection) {
   guest = admit(edit connection) else return
   connection.idle_timeout = forever  // A player may wait a long time for the others.
+  var is_too_long = false            // whether the line that's arriving has gone over the limit
   loop {
     outbox = shared_state.change(SharedHall, (state, _) => state.outboxes.collect(guest.name))
     connection.send(outbox.text)
     if outbox.is_last { return }
 
     connection.mark_idle()
-    line = connection.read_line_or(
-      max_line_size,
-      outboxes.notify_for(guest.name),
-      () => shared_state.read(SharedHall, state => state.outboxes.has_output(guest.name)),
-    ) else continue
-    obey(guest.name, line.utf8_lossy())
+    line = (read_line_unless_told(edit connection, guest.name) catch :too_long {
+      is_too_long = true
+      drop_start_of_line(edit connection)
+      continue
+    }) else continue
+
+    if is_too_long {
+      refuse(guest.name, "that line is too long. Try a shorter one.")
+      is_too_long = false
+    } else {
+      obey(guest.name, line.utf8_lossy())
+    }
   }
+}
+
+// Returns none if there's something to tell the player before a whole line has arrived.
+fn read_line_unless_told(edit connection: listener.Connection, name: Str) -> List<u8>? {
+  connection.read_line_or(
+    max_line_size,
+    outboxes.notify_for(name),
+    () => shared_state.read(SharedHall, state => state.outboxes.has_output(name)),
+  )
+}
+
+// Drops what has arrived of a long line, without waiting for the rest as `skip_line` would. It
+// leaves one byte, so that the listener still times the player as partway through a line.
+fn drop_start_of_line(edit connection: listener.Connection) {
+  connection.skip(connection.buffered().find_or_end('\n') - 1)
 }
 
 // Asks until it gets a name that's free. A line that isn't a name at all ends the connection, since

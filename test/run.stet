@@ -1,6 +1,6 @@
 // Plays whole five-giant games on the built server, at many tables at once, over real sockets.
 // Then checks that a table is still served while a player at another asks for hints nonstop,
-// and that a flood of the longest talk disconnects nobody.
+// and that neither a flood of the longest talk nor a huge line disconnects anybody.
 // The program's path is in PROGRAM, and a free port is in PORT.
 import exec
 import net
@@ -117,6 +117,21 @@ fn check_flood_of_talk(edit players: List<Player>) {
   if heard.any(text => text.contains("leaves the table")) { panic("talk disconnected a player") }
 }
 
+// The line has 100 MB, which is far more than a connection's memory could hold.
+fn check_huge_line(edit players: List<Player>) {
+  letters = List.filled(1_000_000, u8('x'))
+  for _ in 0..100 { players[0].socket.add(letters) }
+  players[1].say("say well?")
+  _ = players[0].wait_for(" says: well?\n")
+
+  players[0].say(" quit\nsay done")
+  if players[0].wait_for("giant") != "Sorry, that line is too long. Try a shorter one.\n" {
+    panic("a huge line wasn't just refused")
+  }
+
+  _ = players[1].wait_for(" says: done\n")
+}
+
 fn main() {
   program = Env.get("PROGRAM") else panic("PROGRAM isn't set")
   port = settings.port("PORT") else panic("PORT isn't set")
@@ -139,5 +154,6 @@ fn main() {
 
   check_nonstop_hints(port)
   check_flood_of_talk(edit tables[0])
+  check_huge_line(edit tables[1])
   if exec.stop(server, :term, 10s) is not :exited(0) { panic("the server didn't stop cleanly") }
 }
