@@ -984,3 +984,83 @@ test "only typing keeps a long line open, and hearing talk doesn't" with scenari
     expect receive("ann") == "You were silent for too long. Goodbye.\n"
   })
 }
+
+// Plays a game up to its last round's throws. Each person makes the move on their hint's first
+// line, but for the careless one, who makes the move on its last.
+fn play_to_last_throws(people: [Str], rounds: Int, careless: Str = "") {
+  _ = start_game(people)
+  for round in 0..rounds {
+    for turn in 0..people.size * if round == rounds - 1 { 3 } else { 4 } {
+      name = people[(round + turn) % people.size]
+      _ = receive(name)
+      reply = send(name, "hint")
+      lines = reply.lines()
+      _ = send(name, lines[if name == careless { lines.size - 1 } else { 0 }].cut(':').0)
+    }
+  }
+
+  for name in people { _ = receive(name) }
+}
+
+test "a giant who hangs up after their last throw still wins" with scenarios {
+  with_seed_7(() => {
+    play_to_last_throws(["ann", "bob"], 12, careless: "ann")
+    _ = send("bob", "throw 4 1 3 5")
+    _ = receive("ann")
+    close("bob")
+    news = receive("ann")
+    expect news.starts_with("bob leaves the table.\n") and news.contains("Your turn: preview")
+    expect send("ann", "look").contains("  bob (south): 53 points\n")
+
+    enter("bob")
+    expect send("bob", "join").starts_with("Sorry, that table has begun its game.")
+    expect send("ann", "throw 4 3 5 1")
+      .contains("The game is over: bob wins!\n  bob (south): 53 points\n  ann (north): 4 points\n")
+    expect receive("bob") == ""
+    expect send("ann", "start") == "Sorry, a game needs at least two giants.\n"
+  })
+}
+
+test "a giant who hangs up just before their last throw is out" with scenarios {
+  with_seed_7(() => {
+    play_to_last_throws(["ann", "bob"], 12, careless: "ann")
+    close("bob")
+    news = receive("ann")
+    expect news.starts_with("bob leaves the table.\n\nThe game is over: ann wins!\n")
+    expect not news.contains("bob (south)")
+  })
+}
+
+test "a giant who has finished and moved to another table can lose or share the win"
+    with scenarios {
+  (move, ending) = each(
+    ("throw 5 5 6 1", "ann wins!\n  ann (north): 42 points\n  bob (south): 39 points\n"),
+    ("throw 5 6 5 1", "share the win!\n  bob (south): 39 points\n  ann (north): 39 points\n"),
+    ("leave", "ann leaves the table.\n"),
+  )
+  with_seed_7(() => {
+    play_to_last_throws(["ann", "bob"], 12)
+    expect send("bob", "throw 6 1 5 1\nleave\njoin cove").contains("At cove: bob.")
+    _ = receive("ann")
+    expect send("ann", move).contains(ending)
+    expect receive("bob") == ""
+    expect send("bob", "tables")
+      == "At cove: bob.\n{if move == "leave" { "" } else { "At fjord: ann.\n" }}"
+  })
+}
+
+test "the only giant still seated gets their last throw, against one who has finished"
+    with scenarios {
+  with_seed_7(() => {
+    play_to_last_throws(["ann", "bob", "cy"], 9, careless: "ann")
+    _ = send("cy", "throw 1 2 4 4")
+    _ = simulate(only: [], () => tasks.all(() => send("cy", "quit"), () => send("ann", "leave")))
+    expect receive("bob").ends_with("Your turn: preview or throw STRENGTH ANGLE SPIN SPOT\n")
+    expect send("bob", "throw 3 6 5 1").ends_with("""
+      The game is over: cy wins!
+        cy (south-west): 36 points
+        bob (south-east): 34 points
+      To play again: start\n
+      """)
+  })
+}
