@@ -40,6 +40,13 @@ pub type Game {
   // Only a throw changes the sea.
   claim every method except [throw_stone] { @sea == old @sea }
 
+  // Once a giant has finished, nothing takes them out of the game or changes their score.
+  claim every pub method {
+    every giant in old @giants {
+      if (old self).has_finished(giant) { @giants.has(giant) and @has_finished(giant) }
+    }
+  }
+
   // Rounds go by one at a time, each with a roll for the giants who are still there.
   claim every pub method {
     @last_round == old @last_round
@@ -256,6 +263,11 @@ pub fn Game.throw_stone(edit self, name: Str, throw: Throw) -> Outcome {
   }
 
   claim if succeeds and (old self).is_in_order() { @moves_left() == (old self).moves_left() - 1 }
+
+  // A throw in the last round finishes its giant.
+  claim if succeeds and old @round == @last_round {
+    any giant in @giants { giant.name == name and @has_finished(giant) }
+  }
 
   // The turn passes to the next giant, and the last one's throw ends the round.
   claim if succeeds and (old self).is_in_order() and (old self).seat_to_move() is some(seat) {

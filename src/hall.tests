@@ -44,15 +44,21 @@ fn Hall.expect_seats_to_agree(self) {
     expect Set.of(names).size == names.size
     expect (party.turn_deadline is none) == (party.game is none)
     if party.game is some(current) {
-      expect current.giants.map(giant => giant.name).sorted() == names and names.size >= 2
+      // Only a giant who has made their last throw can be in a game without a seat.
+      are_last_throws = current.round == current.last_round and current.phase is :throwing
+      playing = current.giants.filter(
+        giant => names.has(giant.name) or not (are_last_throws and giant.hand.is_empty())
+      )
+      expect playing.map(giant => giant.name).sorted() == names and current.giants.size >= 2
       expect current.mover() is some(mover) and seated.has(mover.name)
     }
   }
 }
 
-// A move or a departure changes the giants, and nothing else gives a turn more time.
+// A move changes the giants, a departure changes the seats, and nothing else gives a turn more
+// time.
 fn expect_fair_deadline(before: Party, after: Party) {
-  if after.game?.giants == before.game?.giants {
+  if after.game?.giants == before.game?.giants and after.names() == before.names() {
     expect after.turn_deadline == before.turn_deadline
   } else if after.game is not none {
     expect after.turn_deadline == Clock.monotonic() + 10m
@@ -112,6 +118,76 @@ test "whatever has gone before, talk reaches just the speaker's table, once each
     for name in guests {
       hears = hall.table_of.has(name) and hall.table_of.get(name) == hall.table_of.get(speaker)
       expect hall.outboxes.collect(name).text == if hears { "{speaker} says: Hello\n" } else { "" }
+    }
+  }
+}
+
+// Seats the people at fjord, perhaps with a computer giant, and plays up to the last round.
+fn hall_in_last_round(people: [Text], has_bot: Bool, seed: u64) -> Hall {
+  var hall = Hall { seeds: random.new(seed) }, tx = Tx.for_test()
+  for name in people {
+    expect hall.enter(edit tx, name)
+    hall.obey(edit tx, name, :join("fjord"))
+    if has_bot and name == people[0] { hall.obey(edit tx, name, :bot(:easy)) }
+  }
+
+  hall.obey(edit tx, people[0], :start)
+  while hall.game_at("fjord").round < hall.game_at("fjord").last_round {
+    mover = hall.mover_name()
+    hall.obey(edit tx, mover, hall.next_move(mover))
+    for name in people { _ = hall.outboxes.collect(name) }
+  }
+
+  hall
+}
+
+fn Hall.mover_name(self) -> Text {
+  @game_at("fjord").mover()?.name else panic("the game is over")
+}
+
+test "whoever goes in the last round, all who made their last throw are in the final scores" (
+  seed: u64,
+) {
+  var tx = Tx.for_test(), rng = random.new(seed)
+  var seated = copy guests[..rng.between(2, 5)]
+  has_bot = seated.size < 5 and rng.below(4) == 0
+  var hall = hall_in_last_round(seated, has_bot, seed)
+  var finished = Map<Text, Int>()  // the score of each person who has made their last throw
+  while hall.parties.get("fjord")?.game is some(current) {
+    before = copy hall.parties.at("fjord")
+    _ = tasks.sleep(1s)
+    if rng.below(if current.phase is :throwing { 2 } else { 20 }) == 0 {
+      leaver = seated.remove(rng.below(seated.size))
+      if rng.below(2) == 0 {
+        hall.obey(edit tx, leaver, :leave)
+      } else {
+        hall.exit(edit tx, leaver)
+      }
+    } else {
+      mover = hall.mover_name()
+      order = hall.next_move(mover)
+      if order is :throw(throw) {
+        finished[mover] = current.giant(mover).score + current.preview(mover, throw).points()
+      }
+
+      hall.obey(edit tx, mover, order)
+    }
+
+    hall.expect_seats_to_agree()
+    if hall.parties.get("fjord") is some(after) { expect_fair_deadline(before, after) }
+  }
+
+  expect hall.parties.has("fjord") == not seated.is_empty()
+  for name in seated {
+    told = hall.outboxes.collect(name).text
+    ending = told.cut_text("The game is over").1 else panic("the game didn't end")
+    scores = ending.lines().filter(line => line.starts_with("  "))
+    expect scores.size == Set.of(seated + finished.keys()).size + Int(has_bot)
+    expect finished.has(name) or scores.size == 1
+    for giant, score in finished {
+      expect scores.any(
+        line => line.starts_with("  {giant} (") and line.contains(": {score} point")
+      )
     }
   }
 }

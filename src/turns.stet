@@ -37,6 +37,11 @@ spec fn are_throwing_in_turn(giants: [Giant]) -> Bool {
   }
 }
 
+// The giant has thrown in the last round.
+spec fn Game.has_finished(self, giant: Giant) -> Bool {
+  @round == @last_round and @phase is not :drafting and giant.hand.size == 0
+}
+
 // The picks and throws that are still to come, if nobody leaves.
 spec fn Game.moves_left(self) -> Int { @moves_left_for(@giants) }
 
