@@ -56,6 +56,10 @@ K            sw  ^   .   .   .   .   ^   se
 That's 3 points.
 ```
 
+### Leaving a game
+
+A giant who has thrown in the last round has *finished*. If you then leave, quit or lose your connection, you give up your seat, but still count as a giant in that game. You keep your shore and score, show in `look` and the final scores, and can win or share the win. The rest still get their throws, even if only one of them is seated. If you go before you've finished, you're out of the game. Either way, a table and its game vanish with the last person.
+
 ### Talk
 
 `say Wait for Di, OK?` shows `ann says: Wait for Di, OK?` to every person at ann's table, including her. You can talk whenever you're seated, on anyone's turn, and it changes nothing in a game, not even anybody's ten minutes. Computer giants ignore it, and someone who sits down later doesn't see what was said before.
@@ -86,7 +90,7 @@ A hard giant makes the move on the first line of the hint that it would get. An 
 - Anyone at a table can seat or dismiss one between games. A plain `bot` is easy.
 - Each is named by its level and the lowest number that's free at its table, as in `hard-1`, and counts toward the two to five.
 - People come first. If someone joins a full table between games, the computer giant that was seated last leaves, so `tables` lists such a table.
-- They stay seated after a game. A game goes on while it has two giants, at least one of them a person. When the last person leaves, hangs up or falls asleep, the table and its game vanish.
+- They stay seated after a game. A game goes on while it has two giants, counting any who have finished, and a person at its table. When the last person leaves, hangs up or falls asleep, the table and its game vanish.
 
 ## What's proved
 
@@ -104,6 +108,7 @@ These hold for every sea, throw and game, in calls that don't panic. The proofs 
 - A bell is worth the number of its hop, and a causeway 3, 5 or 7, by how far apart its shores are. A throw is worth their sum.
 - The thrower gains those points and spends their dice, and no other score or hand changes. Drafting changes no score.
 - When a giant leaves, the others keep their shores, dice and scores.
+- A giant who throws in the last round stays in that game with the same shore and score, whoever leaves afterward, even themselves. That the final scores list them is only tested.
 - The winners are the giants with the highest score, among those who are still in the game.
 
 **Turns**
@@ -112,7 +117,7 @@ These hold for every sea, throw and game, in calls that don't panic. The proofs 
 - Two, three, four and five giants get 12, 9, 8 and 5 rounds. Each round's roll has three dice for each giant who is still there, and one spare. That the dice are fair is only tested.
 - The draft and the throws go around in the same order, and the lead passes on each round. Whoever takes a round's first die never starts the next round, even if others leave.
 - A move is accepted exactly when it comes from the giant whose turn it is, in the right phase, with a die that's in the roll or the three that they hold. A drafted die goes from the roll to that giant's hand, and a refused move changes nothing.
-- Until a game is over, somebody has a legal move. Each move brings the end one move closer. When a giant leaves, the others still get all their moves and no more, unless only one is left, which ends the game. That a player who won't move is unseated is only tested.
+- Until a game is over, somebody has a legal move. Each move brings the end one move closer. When a giant leaves, the others still get all their moves and no more, unless only one is left, which ends the game. A giant who has finished counts as one who is left. That a player who won't move is unseated is only tested.
 
 **Hints and computer giants**
 
@@ -134,7 +139,7 @@ These hold for every sea, throw and game, in calls that don't panic. The proofs 
 - Where the beaches are, the starting islands and buoys, and that two buoys never share a cell.
 - Everything that players type and read, including that a throw prints just what its preview did, and that the comparison of five spots agrees with the full previews.
 - That a line that's too long is only refused, whatever its size and however it arrives.
-- Names and tables, under random commands: a table's players are its game's giants, and nothing that's done at one table reaches another.
+- Names and tables, under random commands: a table's players are its game's giants, apart from those who have finished and gone, and nothing that's done at one table reaches another.
 - Seating, naming and dismissing computer giants, and that a game against one reads just like a game against a person.
 - The limit on talk, and that the most talk and news together don't disconnect someone who reads 4 KB a second.
 - That other tables are served during one player's nonstop hints. They wait for about one hint, which takes up to a few milliseconds.

@@ -293,10 +293,11 @@ pub fn Game.throw_stone(edit self, name: Str, throw: Throw) -> Outcome {
   thrown
 }
 
-// The giant's dice and score go with them, and their islands stay.
+// A giant who has made their last throw still counts, so the game goes on as if they had stayed.
+// Any other's dice and score go with them, and their islands stay.
 pub fn Game.withdraw(edit self, name: Str) {
   // Everyone else stays, with the same shore, dice, score and place in the order of play.
-  spec stayers = (old @giants).filter(giant => giant.name != name)
+  spec stayers = (old @giants).filter(giant => giant.name != name or (old self).has_finished(giant))
   claim is_permutation(@giants, stayers) and @follows_order_of(old self, stayers)
   claim if @round == old @round { @roll == old @roll }
 
@@ -306,7 +307,8 @@ pub fn Game.withdraw(edit self, name: Str) {
     @moves_left() == (old self).moves_left_for(stayers)
   }
 
-  @giants.retain(giant => giant.name != name)
+  is_last_draft_over = @round == @last_round and @phase is not :drafting
+  @giants.retain(giant => giant.name != name or (is_last_draft_over and giant.hand.is_empty()))
   prove if (old self).is_in_order() { @has_dice_in_order() }  // This keeps the proof quick.
   @advance()
 }

@@ -29,7 +29,7 @@ data Player { name: Text, level: Level? = none }
 fn Player.is_person(self) -> Bool { @level is none }
 
 // The players at one table, in the order that they sat down. While they have a game, they are its
-// giants.
+// giants, along with any who made their last throw and then left.
 type Party {
   players: List<Player>,
   game: Game? = none,

@@ -39,8 +39,9 @@ pub const rules = """
   A stone that closes the last gap in a chain of islands between any two shores
   completes a causeway: 3 points for neighboring shores, 7 for opposite ones, and
   5 for the rest. Each pair of shores scores once, so don't leave a gap of one!
-  The highest score after the last round wins. A giant who takes ten minutes over
-  one turn falls asleep, and is out of the game.
+  The highest score after the last round wins. Once you've made your last throw,
+  your score counts even if you leave. A giant who takes ten minutes over one
+  turn falls asleep, and is out of the game.
 
   On your turn, a hint shows you the best throw that each die could lead to, if
   nobody took the others that it needs, or the best spot for each order of your
