@@ -571,7 +571,7 @@ test "a computer giant moves at once when the person before it goes" with scenar
     news = receive("bob")
     expect news.contains("\nhard-1 takes a ") and news.ends_with("Your turn: take DIE\n")
 
-    wait(580s)
+    wait(24h - 20s)
     expect receive("bob") == ""
     wait(25s)
     expect receive("bob") == "bob has fallen asleep.\nbob leaves the table.\n"
@@ -1062,5 +1062,42 @@ test "the only giant still seated gets their last throw, against one who has fin
         bob (south-east): 34 points
       To play again: start\n
       """)
+  })
+}
+
+test "the only person at a table has 24 hours for each turn" with scenarios {
+  with_seed_7(() => {
+    _ = send("ann", "ann\njoin\nbot hard\nstart")
+    wait(23h)
+    reply = send("ann", "take 5")
+    expect reply.starts_with("ann takes a 5.\n") and reply.contains("\nhard-1 takes a 3.\n")
+
+    wait(24h - 10s)
+    expect receive("ann") == ""
+    wait(15s)
+    expect receive("ann") == "ann has fallen asleep.\nann leaves the table.\n"
+    expect send("ann", "tables").starts_with("Nobody is waiting")
+
+    rules = send("ann", "rules")
+    expect rules.contains("ten minutes") and rules.contains("24 hours")
+  })
+}
+
+test "a turn has ten minutes while another person is there, and 24 hours once they go"
+    with scenarios {
+  bob_leaves = each(false, true)
+  with_seed_7(() => {
+    seat(["ann", "bob"])
+    _ = send("ann", "bot hard\nstart")
+    wait(510s)
+    if bob_leaves {
+      _ = send("bob", "leave")
+      expect receive("ann").starts_with("bob leaves the table.\n")
+    }
+
+    wait(if bob_leaves { 24h - 10s } else { 80s })
+    expect send("ann", "hint").starts_with("  take ")
+    wait(15s)
+    expect receive("ann") == "ann has fallen asleep.\nann leaves the table.\n"
   })
 }
