@@ -61,7 +61,8 @@ fn expect_fair_deadline(before: Party, after: Party) {
   if after.game?.giants == before.game?.giants and after.names() == before.names() {
     expect after.turn_deadline == before.turn_deadline
   } else if after.game is not none {
-    expect after.turn_deadline == Clock.monotonic() + 10m
+    is_anyone_waiting = after.players.count(player => player.level is none) > 1
+    expect after.turn_deadline == Clock.monotonic() + (if is_anyone_waiting { 10m } else { 24h })
   }
 }
 
@@ -273,7 +274,7 @@ test "nobody is unseated at an overdue table that moves on, or vanishes, before 
   var hall = Hall { seeds: random.new(1) }, tx = Tx.for_test()
   expect hall.enter(edit tx, "ann")
   for order in [Command.join("fjord"), :bot(:easy), :start] { hall.obey(edit tx, "ann", order) }
-  _ = tasks.sleep(10m)
+  _ = tasks.sleep(24h)
   expect hall.overdue_tables(Clock.monotonic()) == ["fjord"]
 
   hall.obey(edit tx, "ann", each(hall.next_move("ann"), :leave))
