@@ -19,7 +19,7 @@
 11. Every table has a person at it.
 12. What I say reaches only my own table, on one line that begins with my name.
 13. People who sit together see the same talk, in the same order.
-14. Talk changes nothing in a game, not even anybody's ten minutes.
+14. Talk changes nothing in a game, not even anybody's deadline.
 15. Once I've given my name, a line that's too long is never obeyed, and never costs me my connection or seat.
 16. Once I've made my last throw, my score counts, whether or not I stay.
 
@@ -38,7 +38,7 @@ The rules of play, with their numbers, are what the `rules` command prints (src/
 - A stone flies over whatever lies between its bounces. If it runs aground, it keeps the bells that it has rung. If it comes down on one buoy twice, it scores both times.
 - On a chart, a cell where the stone comes down twice has both hops' numbers, as in `1+4`. A hop that lands beyond the beaches is off the chart, and is only listed below it.
 - Giants who tie for the highest score share the win.
-- A player who leaves, hangs up or falls asleep before their last throw is out of that game, with their dice and score. Their islands stay, the others keep their shores, dice and scores, and the current turn gets a fresh ten minutes. The number of rounds doesn't change, so the rest may not lead equally often. A person who is the last giant left wins.
+- A player who leaves, hangs up or falls asleep before their last throw is out of that game, with their dice and score. Their islands stay, the others keep their shores, dice and scores, and the current turn gets a fresh ten minutes, or 24 hours if only one person is left. The number of rounds doesn't change, so the rest may not lead equally often. A person who is the last giant left wins.
 - A player who goes after their last throw gives the current turn fresh time too, and hears no more of that game. Nor does anyone who takes their name.
 - A player who loses their connection can't come back to their game, and anyone may take their name.
 - Only a turn has a time limit. A silent player may wait at a table forever, and keeps their connection when the server is full.

@@ -58,11 +58,13 @@ That's 3 points.
 
 ### Leaving a game
 
+A turn may take ten minutes, or 24 hours while you're the only person at your table. After that you fall asleep, and lose your seat. When the last other person goes, the current turn gets a fresh 24 hours.
+
 A giant who has thrown in the last round has *finished*. If you then leave, quit or lose your connection, you give up your seat, but still count as a giant in that game. You keep your shore and score, show in `look` and the final scores, and can win or share the win. The rest still get their throws, even if only one of them is seated. If you go before you've finished, you're out of the game. Either way, a table and its game vanish with the last person.
 
 ### Talk
 
-`say Wait for Di, OK?` shows `ann says: Wait for Di, OK?` to every person at ann's table, including her. You can talk whenever you're seated, on anyone's turn, and it changes nothing in a game, not even anybody's ten minutes. Computer giants ignore it, and someone who sits down later doesn't see what was said before.
+`say Wait for Di, OK?` shows `ann says: Wait for Di, OK?` to every person at ann's table, including her. You can talk whenever you're seated, on anyone's turn, and it changes nothing in a game, not even anybody's deadline. Computer giants ignore it, and someone who sits down later doesn't see what was said before.
 
 - TEXT is the rest of the line, without the spaces and tabs around it. It may be in any language, in UTF-8, and other bytes show as U+FFFD. The whole line may have 256 bytes, and as with any command, a longer one is refused.
 - `say` is refused if you aren't seated, or if TEXT is empty or holds a control character, such as a tab or an escape.
@@ -70,7 +72,7 @@ A giant who has thrown in the last round has *finished*. If you then leave, quit
 
 ### Hints
 
-The *best* of some throws is the one that scores most from your shore, on the sea as it is now. Among equals, a stone that stays in the sea beats one that runs aground, and then the lowest strength wins, then the lowest angle, spin and spot. Only you see your hint, and it changes nothing, not even your ten minutes.
+The *best* of some throws is the one that scores most from your shore, on the sea as it is now. Among equals, a stone that stays in the sea beats one that runs aground, and then the lowest strength wins, then the lowest angle, spin and spot. Only you see your hint, and it changes nothing, not even your deadline.
 
 In the draft, a hint has a line for each different number in the roll. That gives the best throw that uses your dice, that die, and enough others from the roll to make three, as its strength, angle, spin and spot. The most points come first, then the number with fewer dice in the roll, then the higher number. The first hint in the game above is:
 
@@ -117,7 +119,7 @@ These hold for every sea, throw and game, in calls that don't panic. The proofs 
 - Two, three, four and five giants get 12, 9, 8 and 5 rounds. Each round's roll has three dice for each giant who is still there, and one spare. That the dice are fair is only tested.
 - The draft and the throws go around in the same order, and the lead passes on each round. Whoever takes a round's first die never starts the next round, even if others leave.
 - A move is accepted exactly when it comes from the giant whose turn it is, in the right phase, with a die that's in the roll or the three that they hold. A drafted die goes from the roll to that giant's hand, and a refused move changes nothing.
-- Until a game is over, somebody has a legal move. Each move brings the end one move closer. When a giant leaves, the others still get all their moves and no more, unless only one is left, which ends the game. A giant who has finished counts as one who is left. That a player who won't move is unseated is only tested.
+- Until a game is over, somebody has a legal move. Each move brings the end one move closer. When a giant leaves, the others still get all their moves and no more, unless only one is left, which ends the game. A giant who has finished counts as one who is left. That a player who won't move is unseated, and when, is only tested.
 
 **Hints and computer giants**
 

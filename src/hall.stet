@@ -14,7 +14,6 @@ import ./outboxes { Outboxes }
 import ./report
 
 const max_tables_listed = 50
-const turn_limit = 10m
 
 // A game waits for each person in it, so only new arrivals can keep a table's news coming. This
 // keeps that news too slow to fill a reader's outbox, as Airtime does for talk.
@@ -410,8 +409,13 @@ fn Hall.announce_turn(edit self, edit tx: Tx, table_name: Str) {
     party.game = none
     party.turn_deadline = none
   } else {
-    party.turn_deadline = Clock.monotonic() + turn_limit
+    party.turn_deadline = Clock.monotonic() + party.turn_limit()
   }
+}
+
+// The only person at a table keeps nobody waiting.
+fn Party.turn_limit(self) -> Duration {
+  if @people().size == 1 { 24h } else { 10m }
 }
 
 fn Party.is_overdue(self, now: MonotonicTime) -> Bool { @turn_deadline is some(due) and due <= now }

@@ -41,7 +41,8 @@ pub const rules = """
   5 for the rest. Each pair of shores scores once, so don't leave a gap of one!
   The highest score after the last round wins. Once you've made your last throw,
   your score counts even if you leave. A giant who takes ten minutes over one
-  turn falls asleep, and is out of the game.
+  turn falls asleep, and is out of the game. While you're the only person at your
+  table, a turn may take 24 hours.
 
   On your turn, a hint shows you the best throw that each die could lead to, if
   nobody took the others that it needs, or the best spot for each order of your
