@@ -1101,3 +1101,30 @@ test "a turn has ten minutes while another person is there, and 24 hours once th
     expect receive("ann") == "ann has fallen asleep.\nann leaves the table.\n"
   })
 }
+
+// Sends two floods with these lines between them, and leaves no time for the table to recover.
+fn flood_twice(name: Str, between: Str) {
+  flood = "say {"x".repeat(238)}\n".repeat(100) + "say x\n".repeat(50)
+  _ = write_bytes(name, "{flood}{between}\n{flood}", 0s)
+  wait(1ms)
+}
+
+test "a player who floods, leaves, rejoins and floods again silences nobody" with scenarios {
+  with_seed_7(() => {
+    seat(["pest", "ann"])
+    flood_twice("pest", "leave\njoin")
+    expect send("ann", "say please stop that").ends_with("ann says: please stop that\n")
+    expect receive("pest").ends_with("{talk_refusal}ann says: please stop that\n")
+  })
+}
+
+test "a player who dismisses a computer giant between two floods silences nobody" with scenarios {
+  with_seed_7(() => {
+    _ = send("bob", "bob\njoin\nbot")
+    seat(["cy", "di"])
+    flood_twice("cy", "dismiss easy-1")
+    expect send("di", "say please stop that").ends_with("di says: please stop that\n")
+    expect receive("bob").ends_with("di says: please stop that\n")
+    expect receive("cy").ends_with("{talk_refusal}di says: please stop that\n")
+  })
+}
