@@ -123,6 +123,53 @@ test "whatever has gone before, talk reaches just the speaker's table, once each
   }
 }
 
+// A remark for which each listener is sent this many bytes.
+fn remark_of_size(speaker: Str, bytes: Int) -> Command {
+  :say("x".repeat(bytes - "{speaker} says: \n".size))
+}
+
+test "whoever comes, goes or floods, only a person's own talk uses up their allowance" (seed: u64) {
+  var hall = Hall { seeds: random.new(seed) }, tx = Tx.for_test(), rng = random.new(seed)
+  for name in guests { expect hall.enter(edit tx, name) }
+
+  // The least that each person has of their own. Someone who has just sat down may have none.
+  var allowances = Map.of(guests, name => (name, 0))
+  for _ in 0..60 {
+    seconds = rng.below(4)
+    _ = tasks.sleep(1s * seconds)
+    for name in guests {
+      allowance = min((allowances.get(name) else panic("each guest has one")) + 100 * seconds, 1000)
+      allowances[name] = if hall.table_of.has(name) { allowance } else { 0 }
+    }
+
+    actor = guests[rng.below(5)]
+    before = copy hall
+    match rng.below(4) {
+      0 => hall.obey(edit tx, actor, :join("fjord"))
+      1 => hall.obey(edit tx, actor, random_bot_command(edit rng))
+      else => hall.pester(edit tx, actor, edit rng)
+    } catch _ {
+      hall = copy before  // The server drops a refused command's draft.
+    }
+
+    // The actor floods, so that the others have only their own allowances to talk with.
+    allowances[actor] = 0
+    for bytes in [1000, 50] {
+      for _ in 0..21 {
+        hall.obey(edit tx, actor, remark_of_size(actor, bytes)) catch _ { break }
+      }
+    }
+
+    for name, allowance in allowances {
+      _ = hall.outboxes.collect(name)
+      if allowance > 0 {
+        var trial = copy hall
+        trial.obey(edit tx, name, remark_of_size(name, allowance))
+      }
+    }
+  }
+}
+
 // Seats the people at fjord, perhaps with a computer giant, and plays up to the last round.
 fn hall_in_last_round(people: [Text], has_bot: Bool, seed: u64) -> Hall {
   var hall = Hall { seeds: random.new(seed) }, tx = Tx.for_test()
