@@ -2,7 +2,7 @@
 
 ## Open questions about the spec
 
-- Is it right to refuse a flood of talk? The ticket for `say` gives no limit, but with none, one player's nonstop talk would disconnect a slow reader, against rule 8. So a table limits its talk, as the other rules below say, at a pace far above anyone's typing. Delaying the flood instead would delay the speaker's moves too.
+None.
 
 ## Rules that must always hold
 
@@ -22,6 +22,7 @@
 14. Talk changes nothing in a game, not even anybody's deadline.
 15. Once I've given my name, a line that's too long is never obeyed, and never costs me my connection or seat.
 16. Once I've made my last throw, my score counts, whether or not I stay.
+17. While I stay seated, nothing that others type uses up my own allowance of talk.
 
 ## Other rules
 
@@ -44,7 +45,7 @@ The rules of play, with their numbers, are what the `rules` command prints (src/
 - Only a turn has a time limit. A silent player may wait at a table forever, and keeps their connection when the server is full.
 - Anyone at a table may start its game, and nobody can join while it's under way. Afterward the players stay seated. A plain `join` goes to the table "fjord".
 - A table lets 20 giants sit down in a burst, and then one a second. A `join` or a `bot` beyond that is refused, with advice to try again. A refused command unseats nobody.
-- Talk is counted in the bytes that each listener is sent. Each seat may use 1,000 in a burst, and then 100 a second. Beyond that, the table shares 20,000 in a burst, and then 2,000 a second. A `say` that fits in neither is refused, with advice to try again. A person with nobody else to hear them has no limit.
+- Talk is counted in the bytes that each listener is sent. Each seat has its own allowance, which README.md gives, and a newcomer gets a free seat's as it was left. Beyond that, the table shares 20,000 in a burst, and then 2,000 a second. A `say` that fits in neither is refused, with advice to try again. A person with nobody else to hear them has no limit.
 - One player's nonstop hints don't noticeably slow other tables.
 - A player's or a table's name is 1 to 16 ASCII letters or digits, so no person can have a computer giant's name. Case is ignored in names and commands.
 - `tables` lists the first 50 by name, and counts the rest.

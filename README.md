@@ -69,6 +69,7 @@ A giant who has thrown in the last round has *finished*. If you then leave, quit
 - TEXT is the rest of the line, without the spaces and tabs around it. It may be in any language, in UTF-8, and other bytes show as U+FFFD. The whole line may have 256 bytes, and as with any command, a longer one is refused.
 - `say` is refused if you aren't seated, or if TEXT is empty or holds a control character, such as a tab or an escape.
 - A flood is refused too, so that it can't disconnect a slow reader. That takes about 20 KB of talk at once, or over 2 KB a second, and the others at the table can still talk at a typist's pace.
+- While you stay seated, you have your own allowance of 1,000 bytes in a burst, and then 100 a second. Only your own talk uses it up, whoever comes or goes. If you've just sat down, you may have to wait a few seconds for yours, and up to ten for all of it.
 
 ### Hints
 
@@ -143,7 +144,7 @@ These hold for every sea, throw and game, in calls that don't panic. The proofs 
 - That a line that's too long is only refused, whatever its size and however it arrives.
 - Names and tables, under random commands: a table's players are its game's giants, apart from those who have finished and gone, and nothing that's done at one table reaches another.
 - Seating, naming and dismissing computer giants, and that a game against one reads just like a game against a person.
-- The limit on talk, and that the most talk and news together don't disconnect someone who reads 4 KB a second.
+- The limit on talk, that only your own talk uses up your allowance, and that the most talk and news together don't disconnect someone who reads 4 KB a second.
 - That other tables are served during one player's nonstop hints. They wait for about one hint, which takes up to a few milliseconds.
 - Players who act at once, stall, stop reading or flood a table, and shutting down. These run on a simulated network, and test/run.stet plays 60 full tables at once on the built server.
 

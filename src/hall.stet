@@ -22,8 +22,8 @@ const arrival_limit = BucketLimit { n: 1, per: 1s, burst: 20 }
 pub shared port SharedHall = SharedState<Hall>
 
 // A person, or a computer giant if it has a level. A computer giant has no outbox, and is known
-// only at its own table.
-data Player { name: Text, level: Level? = none }
+// only at its own table. A player keeps their seat, and its allowance of talk, until they leave.
+data Player { name: Text, seat: Int, level: Level? = none }
 
 fn Player.is_person(self) -> Bool { @level is none }
 
@@ -38,6 +38,9 @@ type Party {
 }
   // Every table has a person at it.
   claim any player in @players { player.level is none }
+
+  // No two players share a seat, so nobody talks on another's allowance.
+  claim every seat: Int { @players.count(player => player.seat == seat) <= 1 }
 
 pub type Hall {
   pub outboxes: Outboxes = Outboxes(),
@@ -142,9 +145,21 @@ pub fn Hall.obey(edit self, edit tx: Tx, name: Str, order: Command) {
 fn Party.new(founder: Str) -> Party {
   now = Clock.monotonic()
   arrivals = Bucket.full(arrival_limit, now)
-  var party = Party { players: [Player { name: founder }], arrivals, airtime: Airtime(now) }
+  var party = Party {
+    players: [Player { name: founder, seat: 0 }],
+    arrivals,
+    airtime: Airtime(now),
+  }
+
   party.count_arrival()
   party
+}
+
+// Gives the player the lowest seat that's free.
+fn Party.add_player(edit self, name: Str, level: Level? = none) {
+  var seat = 0
+  while @players.any(player => player.seat == seat) { seat += 1 }
+  @players.push(Player { name, seat, level })
 }
 
 fn Party.count_arrival(edit self) {
@@ -153,7 +168,7 @@ fn Party.count_arrival(edit self) {
 
 fn Party.count_talk(edit self, speaker: Str, line: Str) {
   if @people().size == 1 { return }  // There's nobody else to fall behind.
-  seat = @players.find_where(player => player.name == speaker) else panic("a speaker has no seat")
+  seat = @player(speaker)?.seat else panic("a speaker has no seat")
   if not @airtime.spend(seat, line.size + "\n".size, Clock.monotonic()) {
     fail Refusal.too_much_talk
   }
@@ -240,11 +255,13 @@ fn Hall.join(edit self, edit tx: Tx, name: Str, table_name: Str) {
     if party.refusal_to_join() is some(refusal) { fail refusal }
     party.count_arrival()
     if party.bot_to_displace() is some(displaced) { @remove_player(edit tx, table_name, displaced) }
-    @parties.at_to_edit(table_name).players.push(Player { name })
+    @parties.at_to_edit(table_name).add_player(name)
   } else {
     @parties.put(table_name, Party(name))
   }
 
+  // This keeps the proof quick.
+  prove @keeps_other_tables(old self, table_name) and @parties.at(table_name).game is none
   @table_of.put(name, table_name)
   @announce_arrival(edit tx, table_name, name)
 }
@@ -257,7 +274,7 @@ fn Hall.seat_bot(edit self, edit tx: Tx, name: Str, level: Level) {
   party.count_arrival()
 
   bot_name = party.name_for_bot(level)
-  party.players.push(Player { name: bot_name, level })
+  party.add_player(bot_name, level)
   @announce_arrival(edit tx, table_name, bot_name)
 }
 
