@@ -1128,3 +1128,21 @@ test "a player who dismisses a computer giant between two floods silences nobody
     expect receive("cy").ends_with("{talk_refusal}di says: please stop that\n")
   })
 }
+
+test "a remark can't hold a line separator or turn text around, but may join or mark it"
+    with scenarios {
+  with_seed_7(() => {
+    seat(["ann", "bob"])
+    separators = "\u{2028}\u{2029}"
+    turners = "\u{202a}\u{202b}\u{202c}\u{202d}\u{202e}\u{2066}\u{2067}\u{2068}\u{2069}"
+    for char in (separators + turners).char_list() {
+      expect send("ann", "say a{char}b")
+        == "Sorry, you can't say a tab or another control character. Try plain text.\n"
+      expect receive("bob") == ""
+    }
+
+    for char in "\u{200c}\u{200d}\u{200e}\u{200f}\u{2027}\u{202f}".chars {
+      expect_talk("ann", "say a{char}b", "bob", "ann says: a{char}b")
+    }
+  })
+}
