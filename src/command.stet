@@ -34,6 +34,14 @@ pub fn parse(line: Str) -> Command {
     not remark.is_empty() and remark.chars.all(char => 32 <= Int(char) < 127 or Int(char) >= 160)
   }
 
+  // Nothing in a remark separates lines or paragraphs, or embeds, overrides or isolates a
+  // direction.
+  claim if succeeds and result is :say(remark) {
+    remark.chars.all(
+      char => not 0x2028 <= Int(char) <= 0x202e and not 0x2066 <= Int(char) <= 0x2069
+    )
+  }
+
   lowered = line.lower_ascii()
   match lowered.words().list() {
     ["tables"] => :tables

@@ -1,3 +1,5 @@
+import unicode
+
 expect parse("  HELP ") == :help
 expect parse("help me") fails BadCommand { .. }
 
@@ -58,6 +60,22 @@ test "a remark may hold any character but a control, wherever it stands" {
       } else {
         expect parse("say {remark}") == :say(remark)
       }
+    }
+  }
+}
+
+// Unicode's own tables say which characters break a line or steer its direction. The three marks
+// among those act only as an unseen letter would, and right-to-left writing needs them.
+test "of all Unicode, only controls and what breaks or turns a line are refused in a remark" {
+  ranges = unicode.property_ranges("Bidi_Control") else panic("Unicode has that property")
+  for code in 0..=0x10ffff {
+    char = Char.of(u32(code)) else continue
+    turns_text = ranges.chunks(2).any(range => range[0] <= code <= range[1])
+      and char is not '\u{61c}' | '\u{200e}' | '\u{200f}'
+    if turns_text or unicode.category(char) is :control | :line_separator | :paragraph_separator {
+      expect parse("say a{char}b") fails BadCommand { .. }
+    } else {
+      expect parse("say a{char}b") == :say("a{char}b")
     }
   }
 }
