@@ -67,7 +67,7 @@ A giant who has thrown in the last round has *finished*. If you then leave, quit
 `say Wait for Di, OK?` shows `ann says: Wait for Di, OK?` to every person at ann's table, including her. You can talk whenever you're seated, on anyone's turn, and it changes nothing in a game, not even anybody's deadline. Computer giants ignore it, and someone who sits down later doesn't see what was said before.
 
 - TEXT is the rest of the line, without the spaces and tabs around it. It may be in any language, in UTF-8, and other bytes show as U+FFFD. The whole line may have 256 bytes, and as with any command, a longer one is refused.
-- `say` is refused if you aren't seated, or if TEXT is empty or holds a control character, such as a tab or an escape.
+- `say` is refused if you aren't seated, or if TEXT is empty or holds a control character, such as a tab or an escape. U+2028 to U+202E and U+2066 to U+2069 count as control characters, since they break a line or turn text around.
 - A flood is refused too, so that it can't disconnect a slow reader. That takes about 20 KB of talk at once, or over 2 KB a second, and the others at the table can still talk at a typist's pace.
 - While you stay seated, you have your own allowance of 1,000 bytes in a burst, and then 100 a second. Only your own talk uses it up, whoever comes or goes. If you've just sat down, you may have to wait a few seconds for yours, and up to ten for all of it.
 
@@ -135,7 +135,7 @@ These hold for every sea, throw and game, in calls that don't panic. The proofs 
 
 - A `say` itself changes no game, seat or deadline, nor the dice of later games. But a listener who falls too far behind in reading it is disconnected, and so is out of their game. That this never happens to someone who reads 4 KB a second is only tested.
 - It's addressed only to people at the speaker's table, as `NAME says: TEXT`, and a refused one goes to nobody. That each of them gets it, once and in the same order, is only tested.
-- TEXT is never empty, and has no control character, such as a line feed or a carriage return. A long remark can still wrap on your screen, so that its end looks like a line of its own. That TEXT is what was typed, and that all other text is accepted, is only tested.
+- TEXT is never empty, and has no control character, such as a line feed or a carriage return, nor any of U+2028 to U+202E or U+2066 to U+2069. A long remark can still wrap on your screen, so that its end looks like a line of its own. That TEXT is what was typed, and that all other text is accepted, is only tested.
 
 ## What else is only tested
 

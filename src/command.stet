@@ -103,7 +103,11 @@ fn parse_remark(text: Str) -> Text {
   remark
 }
 
-fn is_control(char: Char) -> Bool { char is '\u{0}'..='\u{1f}' | '\u{7f}'..='\u{9f}' }
+// These include Unicode's line and paragraph separators, and its controls that turn text around.
+fn is_control(char: Char) -> Bool {
+  char is '\u{0}'..='\u{1f}' | '\u{7f}'..='\u{9f}' | '\u{2028}'..='\u{202e}'
+    | '\u{2066}'..='\u{2069}'
+}
 
 // Other players see a name, so it can't hold anything that could pass for the server's own words.
 // Nor can it have a hyphen, as a computer giant's does.
