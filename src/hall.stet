@@ -157,6 +157,8 @@ fn Party.new(founder: Str) -> Party {
 
 // Gives the player the lowest seat that's free.
 fn Party.add_player(edit self, name: Str, level: Level? = none) {
+  claim identical(self, Party { ..old self, players: @players })
+
   var seat = 0
   while @players.any(player => player.seat == seat) { seat += 1 }
   @players.push(Player { name, seat, level })
@@ -256,12 +258,12 @@ fn Hall.join(edit self, edit tx: Tx, name: Str, table_name: Str) {
     party.count_arrival()
     if party.bot_to_displace() is some(displaced) { @remove_player(edit tx, table_name, displaced) }
     @parties.at_to_edit(table_name).add_player(name)
+    prove @parties.get(table_name)?.game is none  // This keeps the proof quick.
   } else {
     @parties.put(table_name, Party(name))
   }
 
-  // This keeps the proof quick.
-  prove @keeps_other_tables(old self, table_name) and @parties.at(table_name).game is none
+  prove @keeps_other_tables(old self, table_name)  // This keeps the proof quick.
   @table_of.put(name, table_name)
   @announce_arrival(edit tx, table_name, name)
 }
@@ -310,6 +312,8 @@ fn Hall.unseat(edit self, edit tx: Tx, name: Str) {
 // A table vanishes with its last person, and so does its game.
 fn Hall.remove_player(edit self, edit tx: Tx, table_name: Str, name: Str) {
   claim if succeeds and (old self).waits_only_for_people() { @waits_only_for_people() }
+  claim @keeps_other_tables(old self, table_name)
+  claim if (old @parties).get(table_name)?.game is none { @parties.get(table_name)?.game is none }
 
   @tell_table(edit tx, table_name, "{name} leaves the table.")
   edit party = @parties.at_to_edit(table_name)
