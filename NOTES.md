@@ -39,7 +39,7 @@ The rules of play, with their numbers, are what the `rules` command prints (src/
 - A stone flies over whatever lies between its bounces. If it runs aground, it keeps the bells that it has rung. If it comes down on one buoy twice, it scores both times.
 - On a chart, a cell where the stone comes down twice has both hops' numbers, as in `1+4`. A hop that lands beyond the beaches is off the chart, and is only listed below it.
 - Giants who tie for the highest score share the win.
-- A player who leaves, hangs up or falls asleep before their last throw is out of that game, with their dice and score. Their islands stay, the others keep their shores, dice and scores, and the current turn gets a fresh ten minutes, or 24 hours if only one person is left. The number of rounds doesn't change, so the rest may not lead equally often. A person who is the last giant left wins.
+- A player who leaves, hangs up or falls asleep before their last throw is out of that game, with their dice and score. Their islands stay, the others keep their shores, dice and scores, and the current turn gets a fresh ten minutes, or 24 hours if only one person is left. The number of rounds doesn't change, so the rest may not lead equally often. A person who is the last giant left wins, but a giant who has finished and gone still counts as one.
 - A player who goes after their last throw gives the current turn fresh time too, and hears no more of that game. Nor does anyone who takes their name.
 - A player who loses their connection can't come back to their game, and anyone may take their name.
 - Only a turn has a time limit. A silent player may wait at a table forever, and keeps their connection when the server is full.

@@ -111,7 +111,7 @@ These hold for every sea, throw and game, in calls that don't panic. The proofs 
 - A bell is worth the number of its hop, and a causeway 3, 5 or 7, by how far apart its shores are. A throw is worth their sum.
 - The thrower gains those points and spends their dice, and no other score or hand changes. Drafting changes no score.
 - When a giant leaves, the others keep their shores, dice and scores.
-- A giant who throws in the last round stays in that game with the same shore and score, whoever leaves afterward, even themselves. That the final scores list them is only tested.
+- A giant who throws in the last round stays in that game with the same shore and score, even if they or anyone else leave afterward. That the final scores list them is only tested.
 - The winners are the giants with the highest score, among those who are still in the game.
 
 **Turns**
