@@ -2,18 +2,18 @@
 
 A dice-drafting game for two to five giants, played by people or the computer, and served over TCP to any line-by-line client.
 
-Giants on different shores of a hexagonal sea draft three dice each from a common roll, and spend them on a millstone's strength, angle and spin. The stone skims in shrinking hops, rings bell buoys, glances off islands, and becomes an island where it sinks. Bells score, and so does the stone that completes a causeway between two shores.
+Giants on different shores of a hexagonal sea draft three dice each from a common roll, and spend them on a millstone's strength, angle and spin. The stone skims in shrinking hops, rings bell buoys, glances off islands, and becomes an island where it sinks. Bells score, and so does the stone that completes a causeway between two shores. The highest score after the last round wins, and giants who tie for it share the win.
 
 ## Running it
 
     stet build
     tmp/main --listen 127.0.0.1:7000
 
-Add `--seed 7`, or any other number, for the same seas and dice on each run. Games are kept in memory, there are no passwords, and nothing is encrypted.
+Add `--seed 7`, or any other number, to get the same seas and dice on each run. They're the same only for the same moves: one different throw can change the rolls that follow.
 
 ## Playing
 
-Each player connects with a client such as `nc 127.0.0.1 7000`, types a name, and types `join`. When everyone is there, one of them types `start`. To play alone, type `bot` first.
+Each player connects with a client such as `nc 127.0.0.1 7000`, types a name, and types `join`, which seats them at a table named fjord. When everyone is there, any of them types `start`. To play alone, type `bot` first.
 
 | Command | What it does |
 |-|-|
@@ -95,6 +95,15 @@ A hard giant makes the move on the first line of the hint that it would get. An 
 - People come first. If someone joins a full table between games, the computer giant that was seated last leaves, so `tables` lists such a table.
 - They stay seated after a game. A game goes on while it has two giants, counting any who have finished, and a person at its table. When the last person leaves, hangs up or falls asleep, the table and its game vanish.
 
+## Limits
+
+- Games are kept in memory, so they end when the server stops. There are no passwords, and nothing is encrypted.
+- Tables are open to all. A stranger can start your game, change its computer giants, or keep others out by repeating `join` and `leave`.
+- Once a player has a name, only a turn or a half-typed line has a time limit. So silent players can hold seats, crowd the list in `tables` or fill the server, for as long as they like. A full server doesn't drop them to make room.
+- A player who loses their connection can't return to their game, and anyone may take their name.
+- A flood of talk can disconnect a listener who has stopped reading.
+- A long remark can wrap on your screen, so that its end looks like a line of its own.
+
 ## What's proved
 
 These hold for every sea, throw and game, in calls that don't panic. The proofs stop short of the connections, so it's only tested that names are unique, that each command reaches its sender's game, and that each message is printed correctly and reaches just the people it's meant for.
@@ -117,7 +126,7 @@ These hold for every sea, throw and game, in calls that don't panic. The proofs 
 **Turns**
 
 - Giants are seated clockwise, spread as evenly as six shores allow, and no two ever share a shore.
-- Two, three, four and five giants get 12, 9, 8 and 5 rounds. Each round's roll has three dice for each giant who is still there, and one spare. That the dice are fair is only tested.
+- Two, three, four and five giants get 12, 9, 8 and 5 rounds. Each round's roll has three six-sided dice for each giant who is still there, and one spare. That the dice are fair is only tested.
 - The draft and the throws go around in the same order, and the lead passes on each round. Whoever takes a round's first die never starts the next round, even if others leave.
 - A move is accepted exactly when it comes from the giant whose turn it is, in the right phase, with a die that's in the roll or the three that they hold. A drafted die goes from the roll to that giant's hand, and a refused move changes nothing.
 - Until a game is over, somebody has a legal move. Each move brings the end one move closer. When a giant leaves, the others still get all their moves and no more, unless only one is left, which ends the game. A giant who has finished counts as one who is left. That a player who won't move is unseated, and when, is only tested.
@@ -135,7 +144,7 @@ These hold for every sea, throw and game, in calls that don't panic. The proofs 
 
 - A `say` itself changes no game, seat or deadline, nor the dice of later games. But a listener who falls too far behind in reading it is disconnected, and so is out of their game. That this never happens to someone who reads 4 KB a second is only tested.
 - It's addressed only to people at the speaker's table, as `NAME says: TEXT`, and a refused one goes to nobody. That each of them gets it, once and in the same order, is only tested.
-- TEXT is never empty, and has no control character, such as a line feed or a carriage return, nor any of U+2028 to U+202E or U+2066 to U+2069. A long remark can still wrap on your screen, so that its end looks like a line of its own. That TEXT is what was typed, and that all other text is accepted, is only tested.
+- TEXT is never empty, and has no control character, such as a line feed or a carriage return, nor any of U+2028 to U+202E or U+2066 to U+2069. That TEXT is what was typed, and that all other text is accepted, is only tested.
 
 ## What else is only tested
 
