@@ -2,8 +2,18 @@
 import tasks
 import server/scenarios { checkpoint, close, send_sigterm, wait, write_bytes }
 
-fn with_server(scenario: fn()) {
-  scenarios.run(main, settings: ["--listen", "127.0.0.1:8090", "--seed", "1"], scenario)
+// With no seed, each start of the server has its own seas and dice.
+fn with_server(seed: Int?, scenario: fn()) {
+  var settings: List<Text> = ["--listen", "127.0.0.1:8090"]
+  if seed is some(number) { settings.append(["--seed", "{number}"]) }
+  scenarios.run(main, settings: settings, scenario)
+}
+
+// Hangs up these connections, and starts the server again with the same settings.
+fn restart_server(connections: [Str]) {
+  for name in connections { close(name) }
+  send_sigterm()
+  scenarios.start([])
 }
 
 // Sends a line on the named connection, which stays open, and returns what arrives within a second.
@@ -17,7 +27,7 @@ fn receive(connection: Str) -> Text { write_bytes(connection, "", 1s).bytes().ut
 fn enter(name: Str) { expect send(name, name).contains("Welcome, {name}.") }
 
 test "a name is held until its player quits or hangs up" with scenarios {
-  with_server(() => {
+  with_server(seed: 1, () => {
     enter("ann")
     expect send("second", "ANN\r").ends_with("Sorry, that name is taken. What is your name?\n")
 
@@ -31,7 +41,7 @@ test "a name is held until its player quits or hangs up" with scenarios {
 }
 
 test "of several clients that ask for a name at once, one gets it" with scenarios {
-  with_server(() => {
+  with_server(seed: 1, () => {
     replies = simulate(only: [], () => tasks.map_index(3, i => send("client{i}", "ann")))
     expect replies.count(reply => reply.contains("Welcome, ann.")) == 1
     expect replies.count(reply => reply.contains("that name is taken")) == 2
@@ -39,7 +49,7 @@ test "of several clients that ask for a name at once, one gets it" with scenario
 }
 
 test "a bad first line closes the connection, but a player's typo doesn't" with scenarios {
-  with_server(() => {
+  with_server(seed: 1, () => {
     reply = write_bytes("mailer", "EHLO there\nann\n", 1s)
     expect reply.bytes().ends_with("Sorry, a name is 1 to 16 letters or digits. Goodbye.\n")
     expect reply.is_closed()
@@ -54,7 +64,7 @@ const long_line_refusal = "Sorry, that line is too long. Try a shorter one.\n"
 
 test "a line over the limit closes the connection before a name, and is only refused after one"
     with scenarios {
-  with_server(() => {
+  with_server(seed: 1, () => {
     stranger = write_bytes("stranger", "{"x".repeat(300)}\n", 1s)
     expect stranger.bytes().ends_with("name?\nSorry, that line is too long. Goodbye.\n")
     expect stranger.is_closed()
@@ -69,7 +79,7 @@ test "a line over the limit closes the connection before a name, and is only ref
 test "ten silent minutes close a connection before a name, or partway through a line"
     with scenarios {
   sent = each("", "ann\nhel", "ann\n{"x".repeat(each(256, 257, 258, 512, 100_000))}")
-  with_server(() => {
+  with_server(seed: 1, () => {
     _ = write_bytes("slow", sent, 1s)
     wait(590s)
     expect not write_bytes("slow", "", 1s).is_closed()
@@ -80,7 +90,7 @@ test "ten silent minutes close a connection before a name, or partway through a 
 }
 
 test "a shutdown tells the players, and doesn't wait for them" with scenarios {
-  with_server(() => {
+  with_server(seed: 1, () => {
     enter("ann")
     since = checkpoint()
     send_sigterm()
@@ -101,7 +111,7 @@ fn seat(names: [Str]) {
 }
 
 test "players hear who comes to and goes from their own table" with scenarios {
-  with_server(() => {
+  with_server(seed: 1, () => {
     seat(["ann", "bob"])
     enter("cy")
     expect send("cy", "leave") == "Sorry, you aren't at a table. Try: join\n"
@@ -116,7 +126,7 @@ test "players hear who comes to and goes from their own table" with scenarios {
 }
 
 test "when several players go for the fifth seat at once, one gets it" with scenarios {
-  with_server(() => {
+  with_server(seed: 1, () => {
     seat(["ann", "bob", "cy", "di"])
     for i in 0..3 { enter("late{i}") }
     replies = simulate(only: [], () => tasks.map_index(3, i => send("late{i}", "join")))
@@ -143,7 +153,7 @@ fn dice_after(label: Str, text: Str) -> Text {
 }
 
 test "a game needs two players, and then its table is closed" with scenarios {
-  with_server(() => {
+  with_server(seed: 1, () => {
     seat(["cy"])
     expect send("cy", "start") == "Sorry, a game needs at least two giants.\n"
     expect send("cy", "take 1") == "Sorry, the game hasn't begun. Try: start\n"
@@ -158,7 +168,7 @@ test "a game needs two players, and then its table is closed" with scenarios {
 }
 
 test "everyone sees a die taken, and nobody takes one out of turn" with scenarios {
-  with_server(() => {
+  with_server(seed: 1, () => {
     roll = dice_after("The roll: ", start_game(["ann", "bob"]))
     (die, rest) = (roll[..1], roll[2..])
     expect send("bob", "take {die}") == "Sorry, it isn't your turn.\n"
@@ -173,7 +183,7 @@ test "everyone sees a die taken, and nobody takes one out of turn" with scenario
 }
 
 test "the turn passes on when its player hangs up, and the last giant wins" with scenarios {
-  with_server(() => {
+  with_server(seed: 1, () => {
     _ = start_game(["ann", "bob", "cy"])
     close("ann")
     expect receive("bob").ends_with("Your turn: take DIE\n")
@@ -195,7 +205,7 @@ fn draft_all(names: [Str]) {
 }
 
 test "through a whole game, each throw prints just what its preview did" with scenarios {
-  with_server(() => {
+  with_server(seed: 1, () => {
     var names: List<Str> = ["ann", "bob"], last_reply = ""
     _ = start_game(names)
     for _ in 0..12 {
@@ -227,7 +237,7 @@ fn path_in(message: Str) -> Text {
 
 test "everyone at the table sees the thrower's path, and the scores add up to what they saw"
     with scenarios {
-  with_server(() => {
+  with_server(seed: 1, () => {
     var names: List<Str> = ["ann", "bob", "cy"], scores = Map<Text, Int>()
     _ = start_game(names)
     for _ in 0..4 {
@@ -256,7 +266,7 @@ test "everyone at the table sees the thrower's path, and the scores add up to wh
 }
 
 test "an onlooker's chart of a throw numbers their own spots" with scenarios {
-  with_server(() => {
+  with_server(seed: 1, () => {
     _ = start_game(["ann", "bob"])
     draft_all(["ann", "bob"])
     _ = send("ann", "throw {dice_after("You hold ", receive("ann"))} 3")
@@ -266,30 +276,23 @@ test "an onlooker's chart of a throw numbers their own spots" with scenarios {
   })
 }
 
-fn with_seed_7(scenario: fn()) {
-  scenarios.run(main, settings: ["--listen", "127.0.0.1:8090", "--seed", "7"], scenario)
-}
-
 test "a seed gives the sea that README.md shows" with scenarios {
-  with_seed_7(() => {
+  with_server(seed: 7, () => {
     _ = start_game(["ann", "bob"])
     expect send("ann", "preview 5 1 1").contains("  spot 4: 3 points   E5* G8* E10 aground\n")
   })
 }
 
 test "with no seed, a restarted server has a different first game" with scenarios {
-  settings: List<Text> = ["--listen", "127.0.0.1:8090"]
-  scenarios.run(main, settings: settings, () => {
+  with_server(seed: none, () => {
     opening = start_game(["ann", "bob"])
-    for name in ["ann", "bob"] { close(name) }
-    send_sigterm()
-    scenarios.start(settings)
+    restart_server(["ann", "bob"])
     expect start_game(["ann", "bob"]) != opening
   })
 }
 
 test "the next game on one server has a new sea and roll" with scenarios {
-  with_server(() => {
+  with_server(seed: 1, () => {
     first = start_game(["ann", "bob"])
     _ = send("bob", "leave\njoin")
     _ = receive("ann")
@@ -300,7 +303,7 @@ test "the next game on one server has a new sea and roll" with scenarios {
 }
 
 test "a preview is private, changes nothing, and may be out of turn" with scenarios {
-  with_server(() => {
+  with_server(seed: 1, () => {
     _ = start_game(["ann", "bob"])
     before = send("bob", "look")
     expect send("bob", "preview 6 1 6 1").starts_with("\nA preview of strength 6, angle 1")
@@ -313,7 +316,7 @@ test "a preview is private, changes nothing, and may be out of turn" with scenar
 
 test "a player who stalls for ten minutes is unseated, and those who waited play on"
     with scenarios {
-  with_server(() => {
+  with_server(seed: 1, () => {
     _ = start_game(["ann", "bob", "cy"])
     wait(9m)
     expect send("ann", "look").ends_with("Your turn: take DIE\n")  // This buys no more time.
@@ -332,7 +335,7 @@ test "a player who stalls for ten minutes is unseated, and those who waited play
 }
 
 test "each move starts a new ten minutes, and a thrower can fall asleep too" with scenarios {
-  with_server(() => {
+  with_server(seed: 1, () => {
     _ = start_game(["ann", "bob", "cy"])
     wait(9m)
     draft_all(["ann", "bob", "cy"])
@@ -350,7 +353,7 @@ test "each move starts a new ten minutes, and a thrower can fall asleep too" wit
 }
 
 test "players who stall at two tables are both unseated on time" with scenarios {
-  with_server(() => {
+  with_server(seed: 1, () => {
     for name in ["cy", "di"] { _ = send(name, "{name}\njoin cove") }
     seat(["ann", "bob"])
     for name in ["bob", "di"] { _ = send(name, "start") }
@@ -360,7 +363,7 @@ test "players who stall at two tables are both unseated on time" with scenarios 
 }
 
 test "when players take a die, leave and hang up at once, the rest play on" with scenarios {
-  with_server(() => {
+  with_server(seed: 1, () => {
     roll = dice_after("The roll: ", start_game(["ann", "bob", "cy", "di"]))
     (die, rest) = (roll[..1], roll[2..])
     _ = simulate(
@@ -381,7 +384,7 @@ test "when players take a die, leave and hang up at once, the rest play on" with
 }
 
 test "a player who stops reading doesn't delay the others, and is dropped" with scenarios {
-  with_server(() => {
+  with_server(seed: 1, () => {
     die = dice_after("The roll: ", start_game(["ann", "bob", "cy"])).first_bytes(1)
     _ = write_bytes("cy", "rules\n".repeat(500), 0s)
     expect send("ann", "take {die}").starts_with("ann takes")
@@ -393,7 +396,7 @@ test "a player who stops reading doesn't delay the others, and is dropped" with 
 
 test "a stranger who keeps coming and going can't get a waiting player disconnected"
     with scenarios {
-  with_server(() => {
+  with_server(seed: 1, () => {
     seat(["ann"])
     enter("pest")
     for _ in 0..4 { _ = send("pest", "join\nleave\n".repeat(500)) }
@@ -405,7 +408,7 @@ test "a stranger who keeps coming and going can't get a waiting player disconnec
 }
 
 test "a table seats 20 arrivals at once, and then one a second" with scenarios {
-  with_server(() => {
+  with_server(seed: 1, () => {
     seat(["ann"])
     enter("bob")
     wait(1m)
@@ -437,7 +440,7 @@ const first_throw_hint = """
   """
 
 test "a hint is private, changes nothing, and is only for the mover" with scenarios {
-  with_seed_7(() => {
+  with_server(seed: 7, () => {
     enter("cy")
     expect send("cy", "hint") == "Sorry, you aren't at a table. Try: join\n"
     expect send("cy", "join cove\nhint").ends_with("Sorry, the game hasn't begun. Try: start\n")
@@ -459,7 +462,7 @@ test "a hint is private, changes nothing, and is only for the mover" with scenar
 }
 
 test "someone who sits down alone is told of bot, and can play against one" with scenarios {
-  with_seed_7(() => {
+  with_server(seed: 7, () => {
     enter("ann")
     expect send("ann", "bot") == "Sorry, you aren't at a table. Try: join\n"
     expect send("ann", "join").ends_with("To seat a computer giant: bot easy or bot hard\n")
@@ -488,26 +491,29 @@ test "someone who sits down alone is told of bot, and can play against one" with
   })
 }
 
-// Has the people take turns to follow their hints' first lines, and returns all that the first of
-// them is told of the game, up to its end.
-fn play_by_hints(people: [Str]) -> Text {
-  var story = receive(people[0])
-  while not story.contains("The game is over") {
-    for name in people {
-      _ = receive(name)
-      reply = send(name, "hint")
-      if reply.starts_with("Sorry") { continue }
+// Has the people follow their hints, for this many moves or else to the end of the game, and
+// returns all that the first of them is told of it. Each makes the move on their hint's first line,
+// but for the careless one, who makes the move on its last.
+fn play_by_hints(people: [Str], moves: Int? = none, careless: Str = "") -> Text {
+  var story = receive(people[0]), asked = 0, moves_made = 0
+  while moves_made != moves and not story.contains("The game is over") {
+    name = people[asked % people.size]
+    asked += 1
+    _ = receive(name)
+    hint = send(name, "hint")
+    if hint == "Sorry, it isn't your turn.\n" { continue }
 
-      news = send(name, reply.cut(':').0)
-      story.add(if name == people[0] { news } else { receive(people[0]) })
-    }
+    lines = hint.lines()
+    news = send(name, lines[if name == careless { lines.size - 1 } else { 0 }].cut(':').0)
+    story.add(if name == people[0] { news } else { receive(people[0]) })
+    moves_made += 1
   }
 
   story
 }
 
 test "following the hints beats a hard giant, who stays for the next game" with scenarios {
-  with_seed_7(() => {
+  with_server(seed: 7, () => {
     _ = send("ann", "ann\njoin\nbot hard\nstart")
     expect play_by_hints(["ann"])
       .contains("ann wins!\n  ann (north): 42 points\n  hard-1 (south): 39 points\n")
@@ -516,7 +522,7 @@ test "following the hints beats a hard giant, who stays for the next game" with 
 }
 
 test "following the hints beats an easy giant by more" with scenarios {
-  with_seed_7(() => {
+  with_server(seed: 7, () => {
     _ = send("ann", "ann\njoin\nbot\nstart")
     story = play_by_hints(["ann"])
     first_round = story.cut_text("Round 2 of").0
@@ -529,12 +535,9 @@ test "following the hints beats an easy giant by more" with scenarios {
 
 test "a game against a hard giant reads just like one against a person who follows hints"
     with scenarios {
-  settings: List<Text> = ["--listen", "127.0.0.1:8090", "--seed", "3"]
-  scenarios.run(main, settings: settings, () => {
+  with_server(seed: 3, () => {
     against_bob = start_game(["ann", "bob"]) + play_by_hints(["ann", "bob"]) + send("ann", "start")
-    for name in ["ann", "bob"] { close(name) }
-    send_sigterm()
-    scenarios.start(settings)
+    restart_server(["ann", "bob"])
 
     _ = send("ann", "ann\njoin\nbot hard")
     against_bot = send("ann", "start") + play_by_hints(["ann"]) + send("ann", "start")
@@ -546,7 +549,7 @@ type Departure = leaves | quits | hangs_up | falls_asleep
 
 test "a computer giant moves at once when the person before it goes" with scenarios {
   departure = each(Departure.all)
-  with_seed_7(() => {
+  with_server(seed: 7, () => {
     _ = send("ann", "ann\njoin\nbot hard")
     _ = send("bob", "bob\njoin")
     _ = send("ann", "start")
@@ -581,7 +584,7 @@ test "a computer giant moves at once when the person before it goes" with scenar
 }
 
 test "a computer giant in the first seat moves as the game starts" with scenarios {
-  with_server(() => {
+  with_server(seed: 1, () => {
     _ = send("ann", "ann\njoin\nbot")
     _ = send("bob", "bob\njoin")
     close("ann")
@@ -591,7 +594,7 @@ test "a computer giant in the first seat moves as the game starts" with scenario
 }
 
 test "a table and its game vanish with the last person" with scenarios {
-  with_seed_7(() => {
+  with_server(seed: 7, () => {
     _ = send("ann", "ann\njoin\nbot\nbot\nbot\nstart")
     expect send("ann", "leave") == "ann leaves the table.\n"
     expect send("ann", "tables").starts_with("Nobody is waiting")
@@ -604,7 +607,7 @@ test "a table and its game vanish with the last person" with scenarios {
 }
 
 test "a computer giant gets the lowest free number, and belongs to its own table" with scenarios {
-  with_seed_7(() => {
+  with_server(seed: 7, () => {
     expect send("ann", "ann\njoin\nbot hard\nbot hard\ndismiss HARD-1\nbot hard")
       .contains("hard-1 leaves the table.\nhard-1 sits down. At fjord: ann, hard-2, hard-1. ")
     enter("bob")
@@ -621,7 +624,7 @@ test "a computer giant gets the lowest free number, and belongs to its own table
 }
 
 test "at a full table, the last computer giant to sit down makes way for a person" with scenarios {
-  with_seed_7(() => {
+  with_server(seed: 7, () => {
     _ = send("ann", "ann\njoin\nbot hard\nbot easy\nBOT HARD\nbot")
     expect send("ann", "bot") == "Sorry, your table is full. Try: start\n"
     enter("bob")
@@ -651,7 +654,7 @@ test "at a full table, the last computer giant to sit down makes way for a perso
 }
 
 test "when three people go for two computer giants' seats at once, two get them" with scenarios {
-  with_server(() => {
+  with_server(seed: 1, () => {
     seat(["ann", "bob", "cy"])
     _ = send("ann", "bot\nbot")
     for i in 0..3 { enter("late{i}") }
@@ -667,7 +670,7 @@ const busy_refusal =
   "Sorry, too many have just come and gone at that table. Try again in a second.\n"
 
 test "computer giants count toward a table's limit on arrivals" with scenarios {
-  with_seed_7(() => {
+  with_server(seed: 7, () => {
     replies = send("ann", "ann\njoin\n" + "bot\ndismiss easy-1\n".repeat(19) + "bot")
     expect replies.count("easy-1 sits down") == 19 and replies.count("easy-1 leaves") == 19
     expect replies.ends_with(busy_refusal)
@@ -678,7 +681,7 @@ test "computer giants count toward a table's limit on arrivals" with scenarios {
 }
 
 test "a join that's refused for coming too soon unseats no computer giant" with scenarios {
-  with_server(() => {
+  with_server(seed: 1, () => {
     seat(["ann"])
     wait(1m)
     _ = send("ann", "bot\ndismiss easy-1\n".repeat(16) + "bot\n".repeat(4))
@@ -688,7 +691,7 @@ test "a join that's refused for coming too soon unseats no computer giant" with 
 }
 
 test "when two people go at once, the computer giants between them both move" with scenarios {
-  with_server(() => {
+  with_server(seed: 1, () => {
     for name in ["ann", "bob"] { _ = send(name, "{name}\njoin\nbot") }
     _ = send("cy", "cy\njoin\nstart")
     _ = simulate(only: [], () => tasks.all(() => send("ann", "leave"), () => close("bob")))
@@ -699,7 +702,7 @@ test "when two people go at once, the computer giants between them both move" wi
 }
 
 test "talk reaches just those who are at the speaker's table" with scenarios {
-  with_seed_7(() => {
+  with_server(seed: 7, () => {
     seat(["ann", "bob"])
     _ = send("cy", "cy\njoin cove")
     enter("di")
@@ -712,7 +715,7 @@ test "talk reaches just those who are at the speaker's table" with scenarios {
 }
 
 test "only the speaker hears that their talk is refused" with scenarios {
-  with_seed_7(() => {
+  with_server(seed: 7, () => {
     seat(["ann", "bob"])
     enter("di")
     expect send("di", "say hello") == "Sorry, you aren't at a table. Try: join\n"
@@ -738,7 +741,7 @@ fn expect_talk(speaker: Str, typed: [u8], listener: Str, heard: Str) {
 }
 
 test "talk may be in any language, and fill a whole line" with scenarios {
-  with_seed_7(() => {
+  with_server(seed: 7, () => {
     seat(["ann", "bob"])
     expect_talk("ann", "say Skål, 巨人!", "bob", "ann says: Skål, 巨人!")
     expect_talk("bob", concat(["say sk", [0xe5], "l"]), "ann", "bob says: sk\u{fffd}l")
@@ -755,7 +758,7 @@ test "talk may be in any language, and fill a whole line" with scenarios {
 }
 
 test "talk is never a move, on anyone's turn" with scenarios {
-  with_seed_7(() => {
+  with_server(seed: 7, () => {
     _ = send("ann", "ann\njoin\nbot hard")
     _ = send("bob", "bob\njoin")
     _ = send("ann", "start")
@@ -768,7 +771,7 @@ test "talk is never a move, on anyone's turn" with scenarios {
 }
 
 test "talk buys no time, and ends for a sleeper with their seat" with scenarios {
-  with_seed_7(() => {
+  with_server(seed: 7, () => {
     _ = start_game(["ann", "bob"])
     wait(510s)
     expect_talk("ann", "say thinking", "bob", "ann says: thinking")
@@ -786,17 +789,15 @@ test "talk buys no time, and ends for a sleeper with their seat" with scenarios 
 }
 
 test "a game with talk reads just like one without, apart from the talk" with scenarios {
-  with_seed_7(() => {
+  with_server(seed: 7, () => {
     silent = send("ann", "ann\njoin\nbot hard\nstart") + play_by_hints(["ann"])
-    close("ann")
-    send_sigterm()
-    scenarios.start(["--listen", "127.0.0.1:8090", "--seed", "7"])
+    restart_server(["ann"])
 
     var story = send("ann", "ann\njoin\nbot hard\nstart")
     for _ in 0..12 {
       wait(3s)
       expect send("ann", "say here goes") == "ann says: here goes\n"
-      for _ in 0..4 { story.add(send("ann", send("ann", "hint").cut(':').0)) }
+      story.add(play_by_hints(["ann"], moves: 4))
     }
 
     expect story == silent
@@ -806,7 +807,7 @@ test "a game with talk reads just like one without, apart from the talk" with sc
 }
 
 test "people who talk at once all hear the same talk, in the same order" with scenarios {
-  with_server(() => {
+  with_server(seed: 1, () => {
     names: List<Str> = ["ann", "bob", "cy"]
     seat(names)
     replies = simulate(only: [], () => tasks.map(names, name => send(name, "say 1\nsay 2\nsay 3")))
@@ -820,7 +821,7 @@ test "people who talk at once all hear the same talk, in the same order" with sc
 }
 
 test "talk doesn't disturb a line that a listener is partway through typing" with scenarios {
-  with_server(() => {
+  with_server(seed: 1, () => {
     seat(["ann", "bob"])
     _ = write_bytes("bob", concat(["say sk", [0xc3]]), 1s)
     expect_talk("ann", "say well?", "bob", "ann says: well?")
@@ -829,7 +830,7 @@ test "talk doesn't disturb a line that a listener is partway through typing" wit
 }
 
 test "nonstop talk can't disconnect a listener who reads 4 KB a second" with scenarios {
-  with_server(() => {
+  with_server(seed: 1, () => {
     seat(["ann", "pest"])
     for _ in 0..4 {
       // Ann leaves her connection alone for as long as it takes to read what she was last sent.
@@ -847,7 +848,7 @@ const talk_refusal =
   "Sorry, that's more talk than your table can follow. Try again in a few seconds.\n"
 
 test "a flood of talk is cut short, but silences nobody else and delays no move" with scenarios {
-  with_seed_7(() => {
+  with_server(seed: 7, () => {
     _ = start_game(["ann", "bob"])
     line = "say {"x".repeat(239)}\n"  // Each listener is sent 250 bytes.
     heard = "ann says: {"x".repeat(239)}\n".repeat(84)
@@ -863,7 +864,7 @@ test "a flood of talk is cut short, but silences nobody else and delays no move"
 }
 
 test "leaving and coming back buys no more talk" with scenarios {
-  with_server(() => {
+  with_server(seed: 1, () => {
     seat(["ann", "bob"])
     visit = "say {"x".repeat(239)}\n".repeat(20) + "leave\njoin\n"
     expect send("bob", visit.repeat(10)).count("bob says: ") == 84
@@ -871,7 +872,7 @@ test "leaving and coming back buys no more talk" with scenarios {
 }
 
 test "talk has no limit when no other person hears it" with scenarios {
-  with_server(() => {
+  with_server(seed: 1, () => {
     _ = send("ann", "ann\njoin\nbot")
     remark = "x".repeat(252)
     expect send("ann", "say {remark}\n".repeat(200).trim()) == "ann says: {remark}\n".repeat(200)
@@ -879,7 +880,7 @@ test "talk has no limit when no other person hears it" with scenarios {
 }
 
 test "a line that's too long is refused once, and its sender plays on" with scenarios {
-  with_seed_7(() => {
+  with_server(seed: 7, () => {
     _ = start_game(["ann", "bob"])
     for line in [
       "say {"巨".repeat(85)}",
@@ -898,7 +899,7 @@ test "a line that's too long is refused once, and its sender plays on" with scen
 }
 
 test "a player hears their table while they type a line that's too long" with scenarios {
-  with_seed_7(() => {
+  with_server(seed: 7, () => {
     seat(["ann", "bob"])
     _ = write_bytes("ann", "x".repeat(300), 1s)
     expect_talk("bob", "say hello", "ann", "bob says: hello")
@@ -927,7 +928,7 @@ fn type_slowly(name: Str, bytes: [u8], pauses: [Int]) -> Text {
 test "however a line arrives, it's obeyed whole or refused whole, and costs nothing else" (
   lines: [TypedLine; 4],
 ) with scenarios {
-  with_seed_7(() => {
+  with_server(seed: 7, () => {
     opening = start_game(["ann", "bob"])
     for line in lines {
       remark = "{"a".pad_end(line.size - 8)}quit"
@@ -947,7 +948,7 @@ test "however a line arrives, it's obeyed whole or refused whole, and costs noth
 
 test "a line near the limit is judged by its size alone, wherever its ending is split"
     with scenarios {
-  with_server(() => {
+  with_server(seed: 1, () => {
     seat(["ann", "bob"])
     for size in [255, 256, 257, 258, 511, 512, 513, 514] {
       for ending in ["\n", "\r\n"] {
@@ -960,7 +961,7 @@ test "a line near the limit is judged by its size alone, wherever its ending is 
 }
 
 test "a line that's too long neither buys time nor costs any" with scenarios {
-  with_server(() => {
+  with_server(seed: 1, () => {
     _ = start_game(["ann", "bob"])
     wait(9m)
     expect send("ann", "x".repeat(300)) == long_line_refusal
@@ -972,7 +973,7 @@ test "a line that's too long neither buys time nor costs any" with scenarios {
 }
 
 test "only typing keeps a long line open, and hearing talk doesn't" with scenarios {
-  with_server(() => {
+  with_server(seed: 1, () => {
     seat(["ann", "bob"])
     for _ in 0..3 {
       expect not write_bytes("ann", "x".repeat(300), 1s).is_closed()
@@ -985,26 +986,16 @@ test "only typing keeps a long line open, and hearing talk doesn't" with scenari
   })
 }
 
-// Plays a game up to its last round's throws. Each person makes the move on their hint's first
-// line, but for the careless one, who makes the move on its last.
+// Plays a game that has just started up to its last round's throws, and discards the news of it.
 fn play_to_last_throws(people: [Str], rounds: Int, careless: Str = "") {
-  _ = start_game(people)
-  for round in 0..rounds {
-    for turn in 0..people.size * if round == rounds - 1 { 3 } else { 4 } {
-      name = people[(round + turn) % people.size]
-      _ = receive(name)
-      reply = send(name, "hint")
-      lines = reply.lines()
-      _ = send(name, lines[if name == careless { lines.size - 1 } else { 0 }].cut(':').0)
-    }
-  }
-
+  _ = play_by_hints(people, moves: people.size * (4 * rounds - 1), careless: careless)
   for name in people { _ = receive(name) }
 }
 
 test "a giant who hangs up after their last throw still wins" with scenarios {
-  with_seed_7(() => {
-    play_to_last_throws(["ann", "bob"], 12, careless: "ann")
+  with_server(seed: 7, () => {
+    _ = start_game(["ann", "bob"])
+    play_to_last_throws(["ann", "bob"], rounds: 12, careless: "ann")
     _ = send("bob", "throw 4 1 3 5")
     _ = receive("ann")
     close("bob")
@@ -1022,8 +1013,9 @@ test "a giant who hangs up after their last throw still wins" with scenarios {
 }
 
 test "a giant who hangs up just before their last throw is out" with scenarios {
-  with_seed_7(() => {
-    play_to_last_throws(["ann", "bob"], 12, careless: "ann")
+  with_server(seed: 7, () => {
+    _ = start_game(["ann", "bob"])
+    play_to_last_throws(["ann", "bob"], rounds: 12, careless: "ann")
     close("bob")
     news = receive("ann")
     expect news.starts_with("bob leaves the table.\n\nThe game is over: ann wins!\n")
@@ -1038,8 +1030,9 @@ test "a giant who has finished and moved to another table can lose or share the 
     ("throw 5 6 5 1", "share the win!\n  bob (south): 39 points\n  ann (north): 39 points\n"),
     ("leave", "ann leaves the table.\n"),
   )
-  with_seed_7(() => {
-    play_to_last_throws(["ann", "bob"], 12)
+  with_server(seed: 7, () => {
+    _ = start_game(["ann", "bob"])
+    play_to_last_throws(["ann", "bob"], rounds: 12)
     expect send("bob", "throw 6 1 5 1\nleave\njoin cove").contains("At cove: bob.")
     _ = receive("ann")
     expect send("ann", move).contains(ending)
@@ -1051,8 +1044,9 @@ test "a giant who has finished and moved to another table can lose or share the 
 
 test "the only giant still seated gets their last throw, against one who has finished"
     with scenarios {
-  with_seed_7(() => {
-    play_to_last_throws(["ann", "bob", "cy"], 9, careless: "ann")
+  with_server(seed: 7, () => {
+    _ = start_game(["ann", "bob", "cy"])
+    play_to_last_throws(["ann", "bob", "cy"], rounds: 9, careless: "ann")
     _ = send("cy", "throw 1 2 4 4")
     _ = simulate(only: [], () => tasks.all(() => send("cy", "quit"), () => send("ann", "leave")))
     expect receive("bob").ends_with("Your turn: preview or throw STRENGTH ANGLE SPIN SPOT\n")
@@ -1066,7 +1060,7 @@ test "the only giant still seated gets their last throw, against one who has fin
 }
 
 test "the only person at a table has 24 hours for each turn" with scenarios {
-  with_seed_7(() => {
+  with_server(seed: 7, () => {
     _ = send("ann", "ann\njoin\nbot hard\nstart")
     wait(23h)
     reply = send("ann", "take 5")
@@ -1086,7 +1080,7 @@ test "the only person at a table has 24 hours for each turn" with scenarios {
 test "a turn has ten minutes while another person is there, and 24 hours once they go"
     with scenarios {
   bob_leaves = each(false, true)
-  with_seed_7(() => {
+  with_server(seed: 7, () => {
     seat(["ann", "bob"])
     _ = send("ann", "bot hard\nstart")
     wait(510s)
@@ -1110,7 +1104,7 @@ fn flood_twice(name: Str, between: Str) {
 }
 
 test "a player who floods, leaves, rejoins and floods again silences nobody" with scenarios {
-  with_seed_7(() => {
+  with_server(seed: 7, () => {
     seat(["pest", "ann"])
     flood_twice("pest", "leave\njoin")
     expect send("ann", "say please stop that").ends_with("ann says: please stop that\n")
@@ -1119,7 +1113,7 @@ test "a player who floods, leaves, rejoins and floods again silences nobody" wit
 }
 
 test "a player who dismisses a computer giant between two floods silences nobody" with scenarios {
-  with_seed_7(() => {
+  with_server(seed: 7, () => {
     _ = send("bob", "bob\njoin\nbot")
     seat(["cy", "di"])
     flood_twice("cy", "dismiss easy-1")
@@ -1131,7 +1125,7 @@ test "a player who dismisses a computer giant between two floods silences nobody
 
 test "a remark can't hold a line separator or turn text around, but may join or mark it"
     with scenarios {
-  with_seed_7(() => {
+  with_server(seed: 7, () => {
     seat(["ann", "bob"])
     separators = "\u{2028}\u{2029}"
     turners = "\u{202a}\u{202b}\u{202c}\u{202d}\u{202e}\u{2066}\u{2067}\u{2068}\u{2069}"
