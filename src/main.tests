@@ -1,30 +1,24 @@
 // These tests run the real main on a simulated network and clock.
 import tasks
 import server/scenarios { checkpoint, close, send_sigterm, wait, write_bytes }
+import ./scenes/client {
+  dice_after, draft_all, enter, expect_talk, long_line_refusal, play_by_hints, play_to_last_throws,
+  receive, seat, send, start_game,
+}
 
 // With no seed, each start of the server has its own seas and dice.
-fn with_server(seed: Int?, scenario: fn()) {
+pub fn with_server(seed: Int?, scenario: fn()) {
   var settings: List<Text> = ["--listen", "127.0.0.1:8090"]
   if seed is some(number) { settings.append(["--seed", "{number}"]) }
   scenarios.run(main, settings: settings, scenario)
 }
 
 // Hangs up these connections, and starts the server again with the same settings.
-fn restart_server(connections: [Str]) {
+pub fn restart_server(connections: [Str]) {
   for name in connections { close(name) }
   send_sigterm()
   scenarios.start([])
 }
-
-// Sends a line on the named connection, which stays open, and returns what arrives within a second.
-fn send(connection: Str, line: Str) -> Text {
-  write_bytes(connection, "{line}\n", 1s).bytes().utf8_lossy()
-}
-
-fn receive(connection: Str) -> Text { write_bytes(connection, "", 1s).bytes().utf8_lossy() }
-
-// Connects a player, on a connection of the same name.
-fn enter(name: Str) { expect send(name, name).contains("Welcome, {name}.") }
 
 test "a name is held until its player quits or hangs up" with scenarios {
   with_server(seed: 1, () => {
@@ -60,22 +54,6 @@ test "a bad first line closes the connection, but a player's typo doesn't" with 
   })
 }
 
-const long_line_refusal = "Sorry, that line is too long. Try a shorter one.\n"
-
-test "a line over the limit closes the connection before a name, and is only refused after one"
-    with scenarios {
-  with_server(seed: 1, () => {
-    stranger = write_bytes("stranger", "{"x".repeat(300)}\n", 1s)
-    expect stranger.bytes().ends_with("name?\nSorry, that line is too long. Goodbye.\n")
-    expect stranger.is_closed()
-
-    enter("ann")
-    expect send("ann", "help".pad_end(256)).starts_with("Commands:\n")
-    reply = write_bytes("ann", "{"help".pad_end(257)}\n", 1s)
-    expect reply.bytes() == long_line_refusal and not reply.is_closed()
-  })
-}
-
 test "ten silent minutes close a connection before a name, or partway through a line"
     with scenarios {
   sent = each("", "ann\nhel", "ann\n{"x".repeat(each(256, 257, 258, 512, 100_000))}")
@@ -98,16 +76,6 @@ test "a shutdown tells the players, and doesn't wait for them" with scenarios {
     expect checkpoint().at - since.at < 1000
     expect receive("ann") == "The server is shutting down. Goodbye.\n"
   })
-}
-
-// Seats the players at the default table, and discards what they've been told.
-fn seat(names: [Str]) {
-  for name in names {
-    enter(name)
-    expect send(name, "join").starts_with("{name} sits down.")
-  }
-
-  for name in names { _ = receive(name) }
 }
 
 test "players hear who comes to and goes from their own table" with scenarios {
@@ -133,23 +101,6 @@ test "when several players go for the fifth seat at once, one gets it" with scen
     expect replies.count(reply => reply.contains("sits down")) == 1
     expect replies.count(reply => reply.starts_with("Sorry, that table is full.")) == 2
   })
-}
-
-// Starts a game, and returns what its first player is told.
-fn start_game(names: [Str]) -> Text {
-  seat(names)
-  opening = send(names[0], "start")
-  for name in names[1..] {
-    expect receive(name).ends_with("{names[0]} to take a die.\n")
-  }
-
-  opening
-}
-
-// The dice that follow a label such as "The roll: ".
-fn dice_after(label: Str, text: Str) -> Text {
-  rest = text.cut_text(label).1 else panic("the label is missing")
-  rest.cut('.').0
 }
 
 test "a game needs two players, and then its table is closed" with scenarios {
@@ -191,17 +142,6 @@ test "the turn passes on when its player hangs up, and the last giant wins" with
     expect receive("cy").contains("The game is over: cy wins!")
     expect send("bob", "join\nstart").contains("Round 1 of 12")
   })
-}
-
-// Has each player take the lowest die three times, in this order.
-fn draft_all(names: [Str]) {
-  for _ in 0..3 {
-    for name in names {
-      _ = receive(name)
-      die = dice_after("The roll: ", send(name, "look")).first_bytes(1)
-      expect send(name, "take {die}").starts_with("{name} takes a {die}.")
-    }
-  }
 }
 
 test "through a whole game, each throw prints just what its preview did" with scenarios {
@@ -491,27 +431,6 @@ test "someone who sits down alone is told of bot, and can play against one" with
   })
 }
 
-// Has the people follow their hints, for this many moves or else to the end of the game, and
-// returns all that the first of them is told of it. Each makes the move on their hint's first line,
-// but for the careless one, who makes the move on its last.
-fn play_by_hints(people: [Str], moves: Int? = none, careless: Str = "") -> Text {
-  var story = receive(people[0]), asked = 0, moves_made = 0
-  while moves_made != moves and not story.contains("The game is over") {
-    name = people[asked % people.size]
-    asked += 1
-    _ = receive(name)
-    hint = send(name, "hint")
-    if hint == "Sorry, it isn't your turn.\n" { continue }
-
-    lines = hint.lines()
-    news = send(name, lines[if name == careless { lines.size - 1 } else { 0 }].cut(':').0)
-    story.add(if name == people[0] { news } else { receive(people[0]) })
-    moves_made += 1
-  }
-
-  story
-}
-
 test "following the hints beats a hard giant, who stays for the next game" with scenarios {
   with_server(seed: 7, () => {
     _ = send("ann", "ann\njoin\nbot hard\nstart")
@@ -734,12 +653,6 @@ test "only the speaker hears that their talk is refused" with scenarios {
   })
 }
 
-// Expects the speaker and the listener each to get exactly this line, byte for byte.
-fn expect_talk(speaker: Str, typed: [u8], listener: Str, heard: Str) {
-  expect write_bytes(speaker, concat([typed, "\n"]), 1s).bytes() == "{heard}\n"
-  expect write_bytes(listener, "", 1s).bytes() == "{heard}\n"
-}
-
 test "talk may be in any language, and fill a whole line" with scenarios {
   with_server(seed: 7, () => {
     seat(["ann", "bob"])
@@ -877,119 +790,6 @@ test "talk has no limit when no other person hears it" with scenarios {
     remark = "x".repeat(252)
     expect send("ann", "say {remark}\n".repeat(200).trim()) == "ann says: {remark}\n".repeat(200)
   })
-}
-
-test "a line that's too long is refused once, and its sender plays on" with scenarios {
-  with_server(seed: 7, () => {
-    _ = start_game(["ann", "bob"])
-    for line in [
-      "say {"巨".repeat(85)}",
-      "say {"x".repeat(253)}",
-      "take 5{" ".repeat(300)}",
-      "{"x".repeat(5_000_000)} quit",
-    ] {
-      expect send("ann", line) == long_line_refusal
-      expect receive("bob") == ""
-    }
-
-    longest = "x".repeat(252)
-    expect_talk("ann", "say {longest}\r", "bob", "ann says: {longest}")
-    expect send("ann", "take 5").starts_with("ann takes a 5.\n")
-  })
-}
-
-test "a player hears their table while they type a line that's too long" with scenarios {
-  with_server(seed: 7, () => {
-    seat(["ann", "bob"])
-    _ = write_bytes("ann", "x".repeat(300), 1s)
-    expect_talk("bob", "say hello", "ann", "bob says: hello")
-    expect send("ann", "leave\nsay hi") == "{long_line_refusal}ann says: hi\n"
-    expect receive("bob") == "ann says: hi\n"
-  })
-}
-
-type LineSize = Int where 9 <= it <= 1100
-
-// A line that begins with `say` and ends with `quit`, so that it shows if either end is obeyed.
-data TypedLine { size: LineSize, has_return: Bool, pauses: [u16; 2] }
-
-// Sends the bytes with a pause at each of these places, in which bob talks and has to be heard.
-fn type_slowly(name: Str, bytes: [u8], pauses: [Int]) -> Text {
-  var sent = 0
-  for pause in pauses.sorted() {
-    expect write_bytes(name, bytes[sent..pause], 1s).bytes() == ""
-    expect_talk("bob", "say well?", name, "bob says: well?")
-    sent = pause
-  }
-
-  write_bytes(name, bytes[sent..], 1s).bytes().utf8_lossy()
-}
-
-test "however a line arrives, it's obeyed whole or refused whole, and costs nothing else" (
-  lines: [TypedLine; 4],
-) with scenarios {
-  with_server(seed: 7, () => {
-    opening = start_game(["ann", "bob"])
-    for line in lines {
-      remark = "{"a".pad_end(line.size - 8)}quit"
-      typed = "say {remark}{if line.has_return { "\r\n" } else { "\n" }}"
-      reply = type_slowly("ann", typed, line.pauses.map(pause => Int(pause) % typed.size))
-      expect (reply, receive("bob"))
-        == if line.size <= 256 {
-          ("ann says: {remark}\n", "ann says: {remark}\n")
-        } else {
-          (long_line_refusal, "")
-        }
-    }
-
-    expect opening.ends_with(send("ann", "look"))
-  })
-}
-
-test "a line near the limit is judged by its size alone, wherever its ending is split"
-    with scenarios {
-  with_server(seed: 1, () => {
-    seat(["ann", "bob"])
-    for size in [255, 256, 257, 258, 511, 512, 513, 514] {
-      for ending in ["\n", "\r\n"] {
-        typed = "{"tables".pad_start(size)}{ending}"
-        expect type_slowly("ann", typed, [size - 1, size, typed.size - 1])
-          == if size <= 256 { "At fjord: ann, bob.\n" } else { long_line_refusal }
-      }
-    }
-  })
-}
-
-test "a line that's too long neither buys time nor costs any" with scenarios {
-  with_server(seed: 1, () => {
-    _ = start_game(["ann", "bob"])
-    wait(9m)
-    expect send("ann", "x".repeat(300)) == long_line_refusal
-    wait(50s)
-    expect receive("ann") == ""
-    wait(15s)
-    expect receive("ann") == "ann has fallen asleep.\nann leaves the table.\n"
-  })
-}
-
-test "only typing keeps a long line open, and hearing talk doesn't" with scenarios {
-  with_server(seed: 1, () => {
-    seat(["ann", "bob"])
-    for _ in 0..3 {
-      expect not write_bytes("ann", "x".repeat(300), 1s).is_closed()
-      wait(9m)
-      expect_talk("bob", "say well?", "ann", "bob says: well?")
-    }
-
-    wait(70s)
-    expect receive("ann") == "You were silent for too long. Goodbye.\n"
-  })
-}
-
-// Plays a game that has just started up to its last round's throws, and discards the news of it.
-fn play_to_last_throws(people: [Str], rounds: Int, careless: Str = "") {
-  _ = play_by_hints(people, moves: people.size * (4 * rounds - 1), careless: careless)
-  for name in people { _ = receive(name) }
 }
 
 test "a giant who hangs up after their last throw still wins" with scenarios {
