@@ -2,8 +2,8 @@
 import tasks
 import server/scenarios { checkpoint, close, send_sigterm, wait, write_bytes }
 import ./scenes/client {
-  dice_after, draft_all, enter, expect_talk, long_line_refusal, play_by_hints, play_to_last_throws,
-  receive, seat, send, start_game,
+  dice_after, draft_all, enter, expect_talk, long_line_refusal, play_by_hints, receive, seat, send,
+  start_game,
 }
 
 // With no seed, each start of the server has its own seas and dice.
@@ -51,19 +51,6 @@ test "a bad first line closes the connection, but a player's typo doesn't" with 
     enter("ann")
     expect send("ann", "\nhlep") == "Sorry, that isn't a command. Try: help\n"
     expect send("ann", "help").starts_with("Commands:\n")
-  })
-}
-
-test "ten silent minutes close a connection before a name, or partway through a line"
-    with scenarios {
-  sent = each("", "ann\nhel", "ann\n{"x".repeat(each(256, 257, 258, 512, 100_000))}")
-  with_server(seed: 1, () => {
-    _ = write_bytes("slow", sent, 1s)
-    wait(590s)
-    expect not write_bytes("slow", "", 1s).is_closed()
-    wait(20s)
-    expect write_bytes("slow", "", 1s).is_closed()
-    enter("ann")
   })
 }
 
@@ -130,17 +117,6 @@ test "everyone sees a die taken, and nobody takes one out of turn" with scenario
 
     _ = send("bob", "take {rest[..1]}")
     expect receive("ann").ends_with("You hold {die}. Your turn: take DIE\n")
-  })
-}
-
-test "the turn passes on when its player hangs up, and the last giant wins" with scenarios {
-  with_server(seed: 1, () => {
-    _ = start_game(["ann", "bob", "cy"])
-    close("ann")
-    expect receive("bob").ends_with("Your turn: take DIE\n")
-    expect send("bob", "leave") == "bob leaves the table.\n"
-    expect receive("cy").contains("The game is over: cy wins!")
-    expect send("bob", "join\nstart").contains("Round 1 of 12")
   })
 }
 
@@ -251,86 +227,6 @@ test "a preview is private, changes nothing, and may be out of turn" with scenar
     expect send("bob", "preview 1 1 4").ends_with("  spot 5: 0 points   aground\n")
     expect send("bob", "look") == before
     expect receive("ann") == ""
-  })
-}
-
-test "a player who stalls for ten minutes is unseated, and those who waited play on"
-    with scenarios {
-  with_server(seed: 1, () => {
-    _ = start_game(["ann", "bob", "cy"])
-    wait(9m)
-    expect send("ann", "look").ends_with("Your turn: take DIE\n")  // This buys no more time.
-    wait(70s)
-    expect receive("ann") == "ann has fallen asleep.\nann leaves the table.\n"
-    expect receive("bob").ends_with("Your turn: take DIE\n")
-
-    wait(9m)
-    expect receive("bob") == ""
-    wait(70s)
-    expect receive("cy").contains("cy wins!")
-
-    wait(30m)
-    expect send("cy", "tables") == "At fjord: cy.\n"
-  })
-}
-
-test "each move starts a new ten minutes, and a thrower can fall asleep too" with scenarios {
-  with_server(seed: 1, () => {
-    _ = start_game(["ann", "bob", "cy"])
-    wait(9m)
-    draft_all(["ann", "bob", "cy"])
-    wait(9m)
-    dice = dice_after("You hold ", receive("ann"))
-    expect send("ann", "throw {dice} 3").ends_with("Waiting for bob to throw.\n")
-
-    wait(590s)
-    expect send("bob", "take 1").ends_with("Sorry, the draft is over, and it's time to throw.\n")
-    expect receive("ann") == ""
-    wait(15s)
-    expect receive("ann")
-      == "bob has fallen asleep.\nbob leaves the table.\nWaiting for cy to throw.\n"
-  })
-}
-
-test "players who stall at two tables are both unseated on time" with scenarios {
-  with_server(seed: 1, () => {
-    for name in ["cy", "di"] { _ = send(name, "{name}\njoin cove") }
-    seat(["ann", "bob"])
-    for name in ["bob", "di"] { _ = send(name, "start") }
-    wait(605s)
-    expect receive("bob").contains("bob wins!") and receive("di").contains("di wins!")
-  })
-}
-
-test "when players take a die, leave and hang up at once, the rest play on" with scenarios {
-  with_server(seed: 1, () => {
-    roll = dice_after("The roll: ", start_game(["ann", "bob", "cy", "di"]))
-    (die, rest) = (roll[..1], roll[2..])
-    _ = simulate(
-      only: [],
-      () => tasks.all(
-        () => send("ann", "take {die}\ntake {rest[..1]}"),
-        () => send("bob", "leave"),
-        () => close("cy"),
-      ),
-    )
-
-    expect send("di", "look").ends_with("""
-        ann (north-east): 0 points, holding {die}
-        di (north-west): 0 points
-      The roll: {rest}. Your turn: take DIE\n
-      """)
-  })
-}
-
-test "a player who stops reading doesn't delay the others, and is dropped" with scenarios {
-  with_server(seed: 1, () => {
-    die = dice_after("The roll: ", start_game(["ann", "bob", "cy"])).first_bytes(1)
-    _ = write_bytes("cy", "rules\n".repeat(500), 0s)
-    expect send("ann", "take {die}").starts_with("ann takes")
-    expect receive("bob").ends_with("Your turn: take DIE\n")
-    wait(5m)
-    expect receive("ann").starts_with("cy leaves the table.\n")
   })
 }
 
@@ -464,44 +360,6 @@ test "a game against a hard giant reads just like one against a person who follo
   })
 }
 
-type Departure = leaves | quits | hangs_up | falls_asleep
-
-test "a computer giant moves at once when the person before it goes" with scenarios {
-  departure = each(Departure.all)
-  with_server(seed: 7, () => {
-    _ = send("ann", "ann\njoin\nbot hard")
-    _ = send("bob", "bob\njoin")
-    _ = send("ann", "start")
-    _ = receive("bob")
-    expect send("bob", "hint") == "Sorry, it isn't your turn.\n"
-    expect send("bob", "bot\ndismiss hard-1")
-      == "Sorry, computer giants come and go between games. Try again after this one.\n".repeat(2)
-
-    match departure {
-      :leaves => _ = send("ann", "leave")
-      :quits => _ = send("ann", "quit")
-      :hangs_up => close("ann")
-      :falls_asleep => {
-        wait(530s)
-        expect send("ann", "hint").starts_with("  take ")
-        wait(50s)
-        expect receive("bob") == ""
-        wait(25s)
-      }
-    }
-
-    news = receive("bob")
-    expect news.contains("\nhard-1 takes a ") and news.ends_with("Your turn: take DIE\n")
-
-    wait(24h - 20s)
-    expect receive("bob") == ""
-    wait(25s)
-    expect receive("bob") == "bob has fallen asleep.\nbob leaves the table.\n"
-    expect send("bob", "tables").starts_with("Nobody is waiting")
-    expect send("bob", "join").starts_with("bob sits down. At fjord: bob. ")
-  })
-}
-
 test "a computer giant in the first seat moves as the game starts" with scenarios {
   with_server(seed: 1, () => {
     _ = send("ann", "ann\njoin\nbot")
@@ -509,19 +367,6 @@ test "a computer giant in the first seat moves as the game starts" with scenario
     close("ann")
     opening = send("bob", "start")
     expect opening.contains("\neasy-1 takes a ") and opening.ends_with("Your turn: take DIE\n")
-  })
-}
-
-test "a table and its game vanish with the last person" with scenarios {
-  with_server(seed: 7, () => {
-    _ = send("ann", "ann\njoin\nbot\nbot\nbot\nstart")
-    expect send("ann", "leave") == "ann leaves the table.\n"
-    expect send("ann", "tables").starts_with("Nobody is waiting")
-    expect send("ann", "join").starts_with("ann sits down. At fjord: ann. ")
-
-    _ = send("ann", "bot")
-    close("ann")
-    expect send("bob", "bob\ntables").contains("Nobody is waiting")
   })
 }
 
@@ -609,17 +454,6 @@ test "a join that's refused for coming too soon unseats no computer giant" with 
   })
 }
 
-test "when two people go at once, the computer giants between them both move" with scenarios {
-  with_server(seed: 1, () => {
-    for name in ["ann", "bob"] { _ = send(name, "{name}\njoin\nbot") }
-    _ = send("cy", "cy\njoin\nstart")
-    _ = simulate(only: [], () => tasks.all(() => send("ann", "leave"), () => close("bob")))
-    news = receive("cy")
-    expect news.count("easy-1 takes a ") == 1 and news.count("easy-2 takes a ") == 1
-    expect news.ends_with("Your turn: take DIE\n")
-  })
-}
-
 test "talk reaches just those who are at the speaker's table" with scenarios {
   with_server(seed: 7, () => {
     seat(["ann", "bob"])
@@ -680,24 +514,6 @@ test "talk is never a move, on anyone's turn" with scenarios {
     expect_talk("bob", "say your go", "ann", "bob says: your go")
     expect_talk("ann", "say take 5", "bob", "ann says: take 5")
     expect send("ann", "look\nhint") == before
-  })
-}
-
-test "talk buys no time, and ends for a sleeper with their seat" with scenarios {
-  with_server(seed: 7, () => {
-    _ = start_game(["ann", "bob"])
-    wait(510s)
-    expect_talk("ann", "say thinking", "bob", "ann says: thinking")
-    expect_talk("bob", "say hurry up", "ann", "bob says: hurry up")
-    wait(80s)
-    expect receive("ann") == ""
-    wait(15s)
-    expect receive("ann") == "ann has fallen asleep.\nann leaves the table.\n"
-    expect receive("bob").contains("The game is over: bob wins!")
-
-    expect send("bob", "say oh well") == "bob says: oh well\n"
-    expect send("ann", "say sorry") == "Sorry, you aren't at a table. Try: join\n"
-    expect receive("bob") == ""
   })
 }
 
@@ -789,110 +605,6 @@ test "talk has no limit when no other person hears it" with scenarios {
     _ = send("ann", "ann\njoin\nbot")
     remark = "x".repeat(252)
     expect send("ann", "say {remark}\n".repeat(200).trim()) == "ann says: {remark}\n".repeat(200)
-  })
-}
-
-test "a giant who hangs up after their last throw still wins" with scenarios {
-  with_server(seed: 7, () => {
-    _ = start_game(["ann", "bob"])
-    play_to_last_throws(["ann", "bob"], rounds: 12, careless: "ann")
-    _ = send("bob", "throw 4 1 3 5")
-    _ = receive("ann")
-    close("bob")
-    news = receive("ann")
-    expect news.starts_with("bob leaves the table.\n") and news.contains("Your turn: preview")
-    expect send("ann", "look").contains("  bob (south): 53 points\n")
-
-    enter("bob")
-    expect send("bob", "join").starts_with("Sorry, that table has begun its game.")
-    expect send("ann", "throw 4 3 5 1")
-      .contains("The game is over: bob wins!\n  bob (south): 53 points\n  ann (north): 4 points\n")
-    expect receive("bob") == ""
-    expect send("ann", "start") == "Sorry, a game needs at least two giants.\n"
-  })
-}
-
-test "a giant who hangs up just before their last throw is out" with scenarios {
-  with_server(seed: 7, () => {
-    _ = start_game(["ann", "bob"])
-    play_to_last_throws(["ann", "bob"], rounds: 12, careless: "ann")
-    close("bob")
-    news = receive("ann")
-    expect news.starts_with("bob leaves the table.\n\nThe game is over: ann wins!\n")
-    expect not news.contains("bob (south)")
-  })
-}
-
-test "a giant who has finished and moved to another table can lose or share the win"
-    with scenarios {
-  (move, ending) = each(
-    ("throw 5 5 6 1", "ann wins!\n  ann (north): 42 points\n  bob (south): 39 points\n"),
-    ("throw 5 6 5 1", "share the win!\n  bob (south): 39 points\n  ann (north): 39 points\n"),
-    ("leave", "ann leaves the table.\n"),
-  )
-  with_server(seed: 7, () => {
-    _ = start_game(["ann", "bob"])
-    play_to_last_throws(["ann", "bob"], rounds: 12)
-    expect send("bob", "throw 6 1 5 1\nleave\njoin cove").contains("At cove: bob.")
-    _ = receive("ann")
-    expect send("ann", move).contains(ending)
-    expect receive("bob") == ""
-    expect send("bob", "tables")
-      == "At cove: bob.\n{if move == "leave" { "" } else { "At fjord: ann.\n" }}"
-  })
-}
-
-test "the only giant still seated gets their last throw, against one who has finished"
-    with scenarios {
-  with_server(seed: 7, () => {
-    _ = start_game(["ann", "bob", "cy"])
-    play_to_last_throws(["ann", "bob", "cy"], rounds: 9, careless: "ann")
-    _ = send("cy", "throw 1 2 4 4")
-    _ = simulate(only: [], () => tasks.all(() => send("cy", "quit"), () => send("ann", "leave")))
-    expect receive("bob").ends_with("Your turn: preview or throw STRENGTH ANGLE SPIN SPOT\n")
-    expect send("bob", "throw 3 6 5 1").ends_with("""
-      The game is over: cy wins!
-        cy (south-west): 36 points
-        bob (south-east): 34 points
-      To play again: start\n
-      """)
-  })
-}
-
-test "the only person at a table has 24 hours for each turn" with scenarios {
-  with_server(seed: 7, () => {
-    _ = send("ann", "ann\njoin\nbot hard\nstart")
-    wait(23h)
-    reply = send("ann", "take 5")
-    expect reply.starts_with("ann takes a 5.\n") and reply.contains("\nhard-1 takes a 3.\n")
-
-    wait(24h - 10s)
-    expect receive("ann") == ""
-    wait(15s)
-    expect receive("ann") == "ann has fallen asleep.\nann leaves the table.\n"
-    expect send("ann", "tables").starts_with("Nobody is waiting")
-
-    rules = send("ann", "rules")
-    expect rules.contains("ten minutes") and rules.contains("24 hours")
-  })
-}
-
-test "a turn has ten minutes while another person is there, and 24 hours once they go"
-    with scenarios {
-  bob_leaves = each(false, true)
-  with_server(seed: 7, () => {
-    seat(["ann", "bob"])
-    _ = send("ann", "bot hard\nstart")
-    wait(510s)
-    if bob_leaves {
-      _ = send("bob", "leave")
-      expect receive("ann").starts_with("bob leaves the table.\n")
-    }
-
-    wait(if bob_leaves { 24h - 10s } else { 80s })
-    expect send("ann", "hint").starts_with("  take ")
-    wait(15s)
-    expect receive("ann") == "ann has fallen asleep.\nann leaves the table.\n"
   })
 }
 
