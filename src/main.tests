@@ -1,7 +1,6 @@
 // A scene runs the real main on a simulated network and clock. These are about starting and
 // stopping it, and the rest are in scenes/, by subject.
-import tasks
-import server/scenarios { checkpoint, close, send_sigterm, wait, write_bytes }
+import server/scenarios { checkpoint, close, run_command, send_sigterm }
 import ./scenes/client { dice_after, enter, receive, send, start_game }
 
 // With no seed, each start of the server has its own seas and dice.
@@ -16,6 +15,19 @@ pub fn restart_server(connections: [Str]) {
   for name in connections { close(name) }
   send_sigterm()
   scenarios.start([])
+}
+
+test "a bad option exits with 2, and a port that's in use with 1" with scenarios {
+  with_server(seed: 7, () => {
+    for (arguments, exit_code, reason) in [
+      ("", 2, "--listen is needed"),
+      ("--listen 127.0.0.1:8091 --seed x", 2, "--seed has to be an integer"),
+      ("--listen 127.0.0.1:8090", 1, "the address is already in use"),
+    ] {
+      ended = run_command(arguments)
+      expect ended.exit_code == exit_code and ended.stderr.contains(reason) and ended.stdout == ""
+    }
+  })
 }
 
 test "a shutdown tells the players, and doesn't wait for them" with scenarios {
@@ -33,6 +45,16 @@ test "a seed gives the sea that README.md shows" with scenarios {
   with_server(seed: 7, () => {
     _ = start_game(["ann", "bob"])
     expect send("ann", "preview 5 1 1").contains("  spot 4: 3 points   E5* G8* E10 aground\n")
+  })
+}
+
+test "with one seed, a different throw leads to a different roll" with scenarios {
+  (spot, points, roll) = each((4, 3, "1 1 1 4 4 5 5"), (1, 0, "1 1 3 4 5 5 6"))
+  with_server(seed: 7, () => {
+    _ = send("ann", "ann\njoin\nbot hard\nstart\ntake 5\ntake 2\ntake 1")
+    reply = send("ann", "throw 5 2 1 {spot}")
+    expect reply.contains("That's {points} points.\nWaiting for hard-1 to throw.\n")
+    expect dice_after("The roll: ", reply) == roll
   })
 }
 

@@ -2,7 +2,16 @@
 import tasks
 import server/scenarios { close, wait, write_bytes }
 import ../main { with_server }
-import ./client { dice_after, enter, play_to_last_throws, receive, send, start_game }
+import ./client { dice_after, enter, play_to_last_throws, receive, seat, send, start_game }
+
+test "nothing that a player sends after quit is obeyed" with scenarios {
+  with_server(seed: 7, () => {
+    seat(["ann", "bob"])
+    reply = write_bytes("ann", "say bye\nquit\nsay again\nstart\n", 1s)
+    expect reply.bytes() == "ann says: bye\nGoodbye.\n" and reply.is_closed()
+    expect receive("bob") == "ann says: bye\nann leaves the table.\n"
+  })
+}
 
 test "the turn passes on when its player hangs up, and the last giant wins" with scenarios {
   with_server(seed: 1, () => {
@@ -173,5 +182,29 @@ test "the only giant still seated gets their last throw, against one who has fin
         bob (south-east): 34 points
       To play again: start\n
       """)
+  })
+}
+
+test "a giant who finished and left comes back as a newcomer" with scenarios {
+  with_server(seed: 7, () => {
+    seat(["ann", "bob"])
+    _ = send("ann", "bot hard\nstart")
+    play_to_last_throws(["ann", "bob"], rounds: 9)
+    expect send("ann", "hint").starts_with("  throw 5 2 5 2:")
+    expect send("ann", "throw 5 2 5 2\nleave").ends_with("ann leaves the table.\n")
+    expect send("bob", "throw 6 3 5 2").ends_with("""
+      That's 8 points.
+
+      The game is over: bob wins!
+        bob (south-east): 34 points
+        ann (north): 32 points
+        hard-1 (south-west): 24 points
+      To play again: start\n
+      """)
+
+    expect send("ann", "join").contains("At fjord: bob, hard-1, ann.")
+    expect send("ann", "start").contains(
+      "  bob (north): 0 points\n  hard-1 (south-east): 0 points\n  ann (south-west): 0 points\n"
+    )
   })
 }

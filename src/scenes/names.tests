@@ -18,6 +18,12 @@ test "a name is held until its player quits or hangs up" with scenarios {
   })
 }
 
+test "a name loses its capitals, and the spaces around it" with scenarios {
+  with_server(seed: 7, () => {
+    expect send("caller", "  Ann2  ").ends_with("name?\nWelcome, ann2. Try: join, rules or help\n")
+  })
+}
+
 test "of several clients that ask for a name at once, one gets it" with scenarios {
   with_server(seed: 1, () => {
     replies = simulate(only: [], () => tasks.map_index(3, i => send("client{i}", "ann")))

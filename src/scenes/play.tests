@@ -1,7 +1,7 @@
 // Drafting, previewing and throwing, from a game's start to its final scores.
 import server/scenarios
 import ../main { with_server }
-import ./client { dice_after, draft_all, receive, send, start_game }
+import ./client { dice_after, draft_all, play_by_hints, receive, send, start_game }
 
 test "everyone sees a die taken, and nobody takes one out of turn" with scenarios {
   with_server(seed: 1, () => {
@@ -15,6 +15,26 @@ test "everyone sees a die taken, and nobody takes one out of turn" with scenario
 
     _ = send("bob", "take {rest[..1]}")
     expect receive("ann").ends_with("You hold {die}. Your turn: take DIE\n")
+  })
+}
+
+test "only its sender hears that a move is refused, and why" with scenarios {
+  with_server(seed: 7, () => {
+    _ = start_game(["ann", "bob"])
+    for (line, reason) in [
+      ("take 6", "that die isn't in the roll."),
+      ("take 7", "a die is a number from 1 to 6."),
+      ("preview 5 1 1 6", "a spot is a number from 1 to 5."),
+      ("throw 1 2 3", "give the strength, angle, spin and spot, as in: preview 5 2 4 3"),
+      ("throw 1 1 1 1", "nobody throws until everyone has three dice."),
+    ] {
+      expect send("ann", line) == "Sorry, {reason}\n" and receive("bob") == ""
+    }
+
+    _ = play_by_hints(["ann", "bob"], moves: 6)
+    expect send("ann", "throw 6 6 6 1")
+      == "Sorry, you have to throw the three dice that you hold, in any order.\n"
+    expect receive("bob") == ""
   })
 }
 
@@ -99,5 +119,21 @@ test "an onlooker's chart of a throw numbers their own spots" with scenarios {
     shown = receive("bob").cut_text("That's").0
     expect shown.contains("^   n   n   @   n   n   ^")
       and shown.contains("^   1   2   3   4   5   ^")
+  })
+}
+
+test "four giants play eight rounds, and a tie is listed in the last round's order" with scenarios {
+  with_server(seed: 7, () => {
+    names: List<Str> = ["ann", "bob", "cy", "di"]
+    _ = start_game(names)
+    story = play_by_hints(names)
+    expect story.contains("Round 8 of 8") and story.ends_with("""
+      The game is over: bob wins!
+        bob (south-east): 39 points
+        di (north-west): 32 points
+        ann (north-east): 32 points
+        cy (south-west): 28 points
+      To play again: start\n
+      """)
   })
 }

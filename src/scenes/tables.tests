@@ -44,6 +44,20 @@ test "a game needs two players, and then its table is closed" with scenarios {
   })
 }
 
+test "the first 50 open tables are listed by name, and the rest are counted" with scenarios {
+  with_server(seed: 7, () => {
+    for number in 1..=51 { _ = send("p{number}", "p{number}\njoin t{number}") }
+    listed = send("p2", "tables")
+    expect listed.starts_with("At t1: p1.\nAt t10: p10.\nAt t11: p11.\n")
+    expect listed.ends_with("At t8: p8.\nand 1 more\n") and listed.lines().size == 51
+
+    _ = send("p1", "bot\nstart")
+    still_open = send("p2", "tables")
+    expect still_open.starts_with("At t10: p10.\n") and still_open.ends_with("At t9: p9.\n")
+    expect still_open.lines().size == 50
+  })
+}
+
 const busy_refusal =
   "Sorry, too many have just come and gone at that table. Try again in a second.\n"
 

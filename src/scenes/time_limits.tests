@@ -1,7 +1,9 @@
 // How long a silent caller has, and how long a turn may take.
 import server/scenarios { wait, write_bytes }
 import ../main { with_server }
-import ./client { dice_after, draft_all, enter, expect_talk, receive, seat, send, start_game }
+import ./client {
+  dice_after, draft_all, enter, expect_talk, play_to_last_throws, receive, seat, send, start_game,
+}
 
 test "ten silent minutes close a connection before a name, or partway through a line"
     with scenarios {
@@ -98,6 +100,28 @@ test "a turn has ten minutes while another person is there, and 24 hours once th
     expect send("ann", "hint").starts_with("  take ")
     wait(15s)
     expect receive("ann") == "ann has fallen asleep.\nann leaves the table.\n"
+  })
+}
+
+test "a finished giant's going gives the turn fresh time, and they can still win" with scenarios {
+  with_server(seed: 7, () => {
+    _ = start_game(["ann", "bob", "cy"])
+    play_to_last_throws(["ann", "bob", "cy"], rounds: 9, careless: "ann")
+    _ = send("cy", "throw 1 2 4 4")
+    wait(510s)
+    _ = send("cy", "leave")
+    wait(9m)
+    expect receive("ann").ends_with("Your turn: preview or throw STRENGTH ANGLE SPIN SPOT\n")
+    wait(2m)
+    expect receive("ann") == "ann has fallen asleep.\nann leaves the table.\n"
+
+    wait(23h)
+    expect send("bob", "throw 3 6 5 1").ends_with("""
+      The game is over: cy wins!
+        cy (south-west): 36 points
+        bob (south-east): 34 points
+      To play again: start\n
+      """)
   })
 }
 
