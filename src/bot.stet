@@ -1,12 +1,9 @@
 // How a computer giant chooses its moves. It draws no random numbers, so it leaves a game's seas
 // and dice as a person would.
-import ./flight { Die, Throw }
-import ./game { Game }
+import ./game { Game, Move }
 import ./hint
 
 pub type Level = easy | hard
-
-pub type Move = draft(Die) | throw(Throw)
 
 // The move that a computer giant would make in the mover's seat.
 pub fn choose_move(level: Level, state: Game) -> Move {

@@ -1,6 +1,7 @@
 // Reads the lines that players type.
 import ./bot { Level }
 import ./flight { Die, Throw }
+import ./game { Move }
 import ./grid { Spot }
 
 const default_table = "fjord"
@@ -17,10 +18,9 @@ pub type Command =
   | start
   | look
   | hint
-  | draft(Die)
+  | move(Move)
   | preview(Throw)
   | compare(List<Throw>)
-  | throw(Throw)
   | say(remark: Text)
   | rules
   | help
@@ -56,14 +56,14 @@ pub fn parse(line: Str) -> Command {
     ["start"] => :start
     ["look"] => :look
     ["hint"] => :hint
-    ["take", die] => :draft(parse_die(die))
+    ["take", die] => :move(:draft(parse_die(die)))
     ["take", ..] => fail BadCommand { advice: "name one die by its number, as in: take 4" }
     ["preview", strength, angle, spin] =>
       :compare(grid.spots.map(spot => parse_throw(strength, angle, spin, spot)))
     ["preview", strength, angle, spin, spot] =>
       :preview(parse_throw(strength, angle, spin, parse_spot(spot)))
     ["throw", strength, angle, spin, spot] =>
-      :throw(parse_throw(strength, angle, spin, parse_spot(spot)))
+      :move(:throw(parse_throw(strength, angle, spin, parse_spot(spot))))
     ["preview", ..] | ["throw", ..] => fail BadCommand {
       advice: "give the strength, angle, spin and spot, as in: preview 5 2 4 3",
     }

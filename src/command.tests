@@ -25,14 +25,14 @@ expect parse("dismiss HARD-1") == :dismiss("hard-1")
 expect parse("dismiss") fails BadCommand { .. }
 expect parse("dismiss easy-1 easy-2") fails BadCommand { .. }
 
-expect parse("take 6") == :draft(6)
+expect parse("take 6") == :move(:draft(6))
 
 test "a die is a number from 1 to 6" {
   word = each("", "0", "7", "-1", "six", "1 2", "99999999999999999999999")
   expect parse("take {word}") fails BadCommand { .. }
 }
 
-expect parse("throw 6 1 4 5") == :throw(Throw { strength: 6, angle: 1, spin: 4, spot: 5 })
+expect parse("throw 6 1 4 5") == :move(:throw(Throw { strength: 6, angle: 1, spin: 4, spot: 5 }))
 expect parse("preview 6 1 4 5") == :preview(Throw { strength: 6, angle: 1, spin: 4, spot: 5 })
 
 test "a preview with no spot compares the same dice from all five" {

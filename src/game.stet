@@ -16,6 +16,9 @@ pub data Giant { name: Text, shore: Shore, hand: List<Die> = [], score: Int = 0 
 
 pub type Phase = drafting | throwing | over
 
+// What a giant does with a turn, whether a person typed it or a computer giant chose it.
+pub type Move = draft(Die) | throw(Throw)
+
 pub table IllegalMove | reason: Str {
   not_your_turn       | "it isn't your turn."
   draft_is_over       | "the draft is over, and it's time to throw."

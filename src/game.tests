@@ -24,6 +24,20 @@ test "the six faces come up about equally often" (seed: u64) {
 
 fn Game.mover_name(self) -> Text { @mover()?.name else panic("the game is over") }
 
+// A legal move that takes no thought: the lowest die, or a throw from the middle spot.
+pub fn simple_move(game: Game) -> Move {
+  if game.phase is :drafting { return :draft(game.roll[0]) }
+  hand = game.giant(game.mover_name()).hand
+  :throw(Throw { strength: hand[2], angle: hand[0], spin: hand[1], spot: 3 })
+}
+
+pub fn make_simple_move(edit game: Game) {
+  match simple_move(game) {
+    :draft(die) => game.draft(game.mover_name(), die)
+    :throw(throw) => _ = game.throw_stone(game.mover_name(), throw)
+  }
+}
+
 // Has each giant take the lowest dice, and returns who moved, in order.
 fn Game.finish_draft(edit self) -> List<Text> {
   var movers = List<Text>()

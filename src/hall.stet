@@ -5,10 +5,10 @@ import rate_limit { Bucket, BucketLimit }
 import shared_state { SharedState, Table, Tx, Visitor }
 import tasks
 import ./airtime { Airtime }
-import ./bot { Level, Move }
+import ./bot { Level }
 import ./command { Command }
 import ./flight { Die, Throw }
-import ./game { Game, IllegalMove, max_giants, min_giants }
+import ./game { Game, IllegalMove, Move, max_giants, min_giants }
 import ./help
 import ./outboxes { Outboxes }
 import ./report
@@ -131,10 +131,9 @@ pub fn Hall.obey(edit self, edit tx: Tx, name: Str, order: Command) {
     :start => @start(edit tx, name)
     :look => @show(edit tx, name, current => report.overview(current, name))
     :hint => @give_hint(edit tx, name)
-    :draft(die) => @take_turn(edit tx, name, :draft(die))
+    :move(move) => @take_turn(edit tx, name, move)
     :preview(throw) => @show(edit tx, name, current => report.preview(current, name, throw))
     :compare(throws) => @show(edit tx, name, current => report.comparison(current, name, throws))
-    :throw(throw) => @take_turn(edit tx, name, :throw(throw))
     :say(remark) => @say(edit tx, name, remark)
     :rules => @outboxes.tell(edit tx, name, help.rules)
     :help => @outboxes.tell(edit tx, name, help.commands)

@@ -1,13 +1,10 @@
+import ./game { simple_move }
+
 const guests: List<Text> = ["ann", "bob", "cy", "di", "ed", "flo", "gus", "hal"]
 const table_names: List<Text> = ["cove", "fjord"]
 
 // The move that the mover at this player's table could make. It may not be this player's turn.
-fn Hall.next_move(self, name: Str) -> Command {
-  current = @game_at(@table_name(name))
-  if current.phase is :drafting { return :draft(current.roll[0]) }
-  hand = current.mover()?.hand else panic("a finished game wasn't cleared")
-  :throw(Throw { strength: hand[2], angle: hand[0], spin: hand[1], spot: 3 })
-}
+fn Hall.next_move(self, name: Str) -> Command { :move(simple_move(@game_at(@table_name(name)))) }
 
 fn Hall.act_at_random(edit self, edit tx: Tx, name: Str, edit rng: Rng) {
   match rng.below(50) {
@@ -214,7 +211,7 @@ test "whoever goes in the last round, all who made their last throw are in the f
     } else {
       mover = hall.mover_name()
       order = hall.next_move(mover)
-      if order is :throw(throw) {
+      if order is :move(:throw(throw)) {
         finished[mover] = current.giant(mover).score + current.preview(mover, throw).points()
       }
 

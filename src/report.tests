@@ -1,4 +1,5 @@
 import ./command
+import ./game { make_simple_move }
 import ./grid { Cell }
 import ./sea { Sea }
 
@@ -49,16 +50,6 @@ test "a tie is a shared win" {
   expect final_scores(Game(["ann", "bob"], 1)).contains("ann and bob share the win!")
 }
 
-fn make_next_move(edit state: Game) {
-  mover = copy (state.mover() else panic("the game is over"))
-  if state.phase is :drafting {
-    state.draft(mover.name, state.roll[0])
-  } else {
-    (strength, angle, spin) = (mover.hand[2], mover.hand[0], mover.hand[1])
-    _ = state.throw_stone(mover.name, Throw { strength, angle, spin, spot: 3 })
-  }
-}
-
 test "a giant who is about to throw is shown the sea as it is now, with everyone on it" {
   var state = Game(["ann", "bob"], 1)
   while state.mover() is some(mover) {
@@ -67,13 +58,13 @@ test "a giant who is about to throw is shown the sea as it is now, with everyone
       expect next_turn(state, mover.name).contains(drawn)
     }
 
-    make_next_move(edit state)
+    make_simple_move(edit state)
   }
 }
 
 test "the final scores name the winner, and are listed from the highest" {
   var state = Game(["ann", "bob"], 1)
-  while state.phase is not :over { make_next_move(edit state) }
+  while state.phase is not :over { make_simple_move(edit state) }
 
   lead = state.giant("ann").score - state.giant("bob").score
   winner = if lead > 0 { "ann" } else { "bob" }
@@ -92,6 +83,6 @@ test "through a whole game, each line of a hint has the points of its throw's pr
       expect preview(state, mover.name, throw).ends_with("That's {points}.")
     }
 
-    make_next_move(edit state)
+    make_simple_move(edit state)
   }
 }
