@@ -1,7 +1,8 @@
 // Finds the best throws that a giant can make, or can still draft the dice for.
+import ./causeway { Causeway }
 import ./flight { Die, Throw }
 import ./game { Giant }
-import ./grid
+import ./grid { Cell, Shore }
 import ./outcome { Outcome }
 import ./sea { Sea }
 
@@ -124,8 +125,32 @@ fn rate_throws(sea: Sea, giant: Giant, roll: [Die]) -> List<RatedThrow> {
   }
 
   possible = all_throws().filter(throw => is_possible(throw, giant.hand, roll))
-  previews = outcome.preview_all(sea, giant.shore, possible)
-  List.filled_by(possible.size, at => rate(possible[at], previews[at]))
+  outcomes = outcomes_of(sea, giant.shore, possible)
+  List.filled_by(possible.size, at => rate(possible[at], outcomes[at]))
+}
+
+// The outcome of each throw. Nearly all of a throw's cost is the search for causeways, so throws
+// that sink in the same cell share one.
+fn outcomes_of(sea: Sea, shore: Shore, throws: [Throw]) -> List<Outcome> {
+  claim result.size == throws.size
+  claim every at, throw in throws { result[at] == Outcome(sea, shore, throw) }
+
+  var outcomes = List<Outcome>(), causeways_at = Map<Cell, List<Causeway>>()
+  for done, throw in throws {
+    invariant every cell, found in causeways_at { found == causeway.completed_by(sea.stones, cell) }
+    invariant outcomes.size == done
+    invariant every at in 0..done { outcomes[at] == Outcome(sea, shore, throws[at]) }
+
+    var outcome = Outcome { hops: flight.plot(sea, shore, throw) }
+    if outcome.resting_place() is some(sunk) {
+      outcome.causeways =
+        causeways_at.get_or_insert_by(sunk, () => causeway.completed_by(sea.stones, sunk))
+    }
+
+    outcomes.push(outcome)
+  }
+
+  outcomes
 }
 
 fn rate(throw: Throw, previewed: Outcome) -> RatedThrow {
@@ -151,6 +176,9 @@ fn is_possible(throw: Throw, hand: [Die], roll: [Die]) -> Bool {
   faces.all(face => 0 <= count_uses(throw, face) - count_face(hand, face) <= count_face(roll, face))
 }
 
+// The claims count dice with `count_of`, which is a spec function and so can't run. These two are
+// its counterparts in code. `count_uses` doesn't go through `throw.dice()`, because that would
+// build a list for each of the thousands of counts in a hint.
 fn count_uses(throw: Throw, face: Die) -> Int {
   claim result == [throw.strength, throw.angle, throw.spin].count_of(face)
 

@@ -1,5 +1,4 @@
 import random { Rng }
-import ./grid { Shore }
 
 // A slow model, which handles the dice one at a time and previews each throw by itself.
 

@@ -22,30 +22,6 @@ pub fn Outcome.new(sea: Sea, shore: Shore, throw: Throw) -> Outcome {
   outcome
 }
 
-// The outcome of each throw. Nearly all of a throw's cost is the search for causeways, so throws
-// that sink in the same cell share one.
-pub fn preview_all(sea: Sea, shore: Shore, throws: [Throw]) -> List<Outcome> {
-  claim result.size == throws.size
-  claim every at, throw in throws { result[at] == Outcome(sea, shore, throw) }
-
-  var outcomes = List<Outcome>(), causeways_at = Map<Cell, List<Causeway>>()
-  for done, throw in throws {
-    invariant every cell, found in causeways_at { found == causeway.completed_by(sea.stones, cell) }
-    invariant outcomes.size == done
-    invariant every at in 0..done { outcomes[at] == Outcome(sea, shore, throws[at]) }
-
-    var outcome = Outcome { hops: flight.plot(sea, shore, throw) }
-    if outcome.resting_place() is some(sunk) {
-      outcome.causeways =
-        causeways_at.get_or_insert_by(sunk, () => causeway.completed_by(sea.stones, sunk))
-    }
-
-    outcomes.push(outcome)
-  }
-
-  outcomes
-}
-
 // Where the stone sinks, or none if it runs aground.
 pub fn Outcome.resting_place(self) -> Cell? {
   claim (result is not none) == (@hops.size > 0 and @hops[@hops.size - 1].cell.is_at_sea())
