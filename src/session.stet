@@ -26,28 +26,37 @@ fn exit_hall(name: Str) {
   shared_state.change(SharedHall, (state, tx) => state.exit(edit tx, name))
 }
 
+// What ends a wait for a player's next line.
+type Input =
+  | line(List<u8>)
+  | too_long  // The line that's arriving has gone over the limit, and none of it has been read.
+  | goodbye   // The player has been sent their last message, so the connection has to end.
+
 pub fn handle_connection(edit connection: listener.Connection) {
   guest = admit(edit connection) else return
   connection.idle_timeout = forever  // A player may wait a long time for the others.
-  var is_too_long = false            // whether the line that's arriving has gone over the limit
   loop {
-    outbox = shared_state.change(SharedHall, (state, _) => state.outboxes.collect(guest.name))
+    match next_input(edit connection, guest.name) {
+      :line(line) => obey(guest.name, line.utf8_lossy())
+      :too_long => {
+        if not discard_long_line(edit connection, guest.name) { return }
+        refuse(guest.name, "that line is too long. Try a shorter one.")
+      }
+      :goodbye => return
+    }
+  }
+}
+
+// Sends the player all that they're told, while it waits for their next line.
+fn next_input(edit connection: listener.Connection, name: Str) -> Input {
+  loop {
+    outbox = shared_state.change(SharedHall, (state, _) => state.outboxes.collect(name))
     connection.send(outbox.text)
-    if outbox.is_last { return }
+    if outbox.is_last { return :goodbye }
 
     connection.mark_idle()
-    line = (read_line_unless_told(edit connection, guest.name) catch :too_long {
-      is_too_long = true
-      drop_start_of_line(edit connection)
-      continue
-    }) else continue
-
-    if is_too_long {
-      refuse(guest.name, "that line is too long. Try a shorter one.")
-      is_too_long = false
-    } else {
-      obey(guest.name, line.utf8_lossy())
-    }
+    line = read_line_unless_told(edit connection, name) catch :too_long { return :too_long }
+    if take line is some(bytes) { return :line(bytes) }
   }
 }
 
@@ -60,10 +69,19 @@ fn read_line_unless_told(edit connection: listener.Connection, name: Str) -> Lis
   )
 }
 
-// Drops what has arrived of a long line, without waiting for the rest as `skip_line` would. It
-// leaves one byte, so that the listener still times the player as partway through a line.
-fn drop_start_of_line(edit connection: listener.Connection) {
-  connection.skip(connection.buffered().find_or_end('\n') - 1)
+// Drops a long line piece by piece, until its tail is short enough to be read as a line, and throws
+// that away too. `skip_line` would be simpler, but the player wouldn't hear their table meanwhile.
+// Returns false if they're sent their goodbye before the line ends.
+fn discard_long_line(edit connection: listener.Connection, name: Str) -> Bool {
+  loop {
+    // One byte is left, so that the listener still times the player as partway through a line.
+    connection.skip(connection.buffered().find_or_end('\n') - 1)
+    match next_input(edit connection, name) {
+      :too_long => continue
+      :line(_tail) => return true
+      :goodbye => return false
+    }
+  }
 }
 
 // Asks until it gets a name that's free. A line that isn't a name at all ends the connection, since
