@@ -13,7 +13,8 @@ const rounds = 5
 
 type Player { socket: net.Conn, unread: Text = "" }
 
-fn Player.say(edit self, line: Str) { @socket.add("{line}\n".bytes) }
+// Sends a command, or several with a line each.
+fn Player.send(edit self, line: Str) { @socket.add("{line}\n".bytes) }
 
 // Reads up to the next `marker`, and returns what came before it.
 fn Player.wait_for(edit self, marker: Str) -> Text {
@@ -33,11 +34,16 @@ fn Player.wait_for(edit self, marker: Str) -> Text {
   }
 }
 
+// Each is as long as a name can be.
+fn name_for(table_number: Int, seat: Int) -> Text {
+  "giant{(table_number * seats + seat).zero_pad(11)}"
+}
+
 fn add_player_to_each(edit tables: List<List<Player>>, port: net.Port) {
   for number, edit players in tables {
     var player = Player { socket: net.connect("127.0.0.1", port) }
-    player.say("giant{(number * seats + players.size).zero_pad(11)}")  // the longest name
-    player.say("join table{number.zero_pad(11)}".pad_end(256))         // the longest line
+    player.send(name_for(number, players.size))
+    player.send("join table{number.zero_pad(11)}".pad_end(256))  // the longest line
     _ = player.wait_for("sits down")
     players.push(player)
   }
@@ -48,13 +54,13 @@ fn play_round(edit players: List<Player>, round: Int) {
     edit player = players[(round + pick) % seats]
     prompt = player.wait_for("Your turn: take DIE\n")
     roll = prompt.cut_last(':').1 else panic("the prompt has no roll")
-    player.say("take {roll.trim().first_bytes(1)}")
+    player.send("take {roll.trim().first_bytes(1)}")
   }
 
   for turn in 0..seats {
     edit player = players[(round + turn) % seats]
     dice = player.wait_for(". Your turn: preview or throw").last_bytes(5)
-    player.say("preview {dice} {turn + 1}\nthrow {dice} {turn + 1}")
+    player.send("preview {dice} {turn + 1}\nthrow {dice} {turn + 1}")
     _ = player.wait_for("A preview of ")
     previewed = player.wait_for("That's")
     _ = player.wait_for(" throws ")
@@ -66,12 +72,12 @@ fn play_round(edit players: List<Player>, round: Int) {
 // among the costliest, with an empty hand and a crowded sea.
 fn play_to_last_round(name: Str, port: net.Port) -> Player {
   var player = Player { socket: net.connect("127.0.0.1", port) }
-  player.say("{name}\njoin {name}\n{"bot hard\n".repeat(seats - 1)}start")
+  player.send("{name}\njoin {name}\n{"bot hard\n".repeat(seats - 1)}start")
   for _ in 0..4 * (rounds - 1) {
     _ = player.wait_for("Your turn")
-    player.say("hint")
+    player.send("hint")
     _ = player.wait_for("\n")
-    player.say(player.wait_for(":"))
+    player.send(player.wait_for(":"))
   }
 
   _ = player.wait_for("Round {rounds} of {rounds}")
@@ -85,9 +91,9 @@ fn play_to_last_round(name: Str, port: net.Port) -> Player {
 // first may arrive with the last.
 fn check_nonstop_hints(port: net.Port) {
   var pest = play_to_last_round("pest", port), bystander = play_to_last_round("bystander", port)
-  pest.say("{"hint\n".repeat(500)}leave\njoin done")
+  pest.send("{"hint\n".repeat(500)}leave\njoin done")
   for _ in 0..10 {
-    bystander.say("tables\nlook")
+    bystander.send("tables\nlook")
     if bystander.wait_for("Your turn").contains("At done: pest.") {
       panic("one player's hints held up another table")
     }
@@ -104,12 +110,12 @@ fn check_flood_of_talk(edit players: List<Player>) {
   for _ in 0..20 {
     for seat in 1..seats {
       for _ in 0..100 { players[seat].socket.add(line) }
-      players[seat].say("take 1")
+      players[seat].send("take 1")
       heard[seat].add(players[seat].wait_for("Sorry, the game hasn't begun. Try: start\n"))
     }
   }
 
-  players[0].say("start")
+  players[0].send("start")
   for seat, edit player in players { heard[seat].add(player.wait_for(" starts the game.")) }
   talk = heard.map(text => text.lines().filter(part => part.contains(" says: ")).join("\n"))
   if talk[0].size < 20_000 { panic("too little of the talk was heard") }
@@ -118,14 +124,16 @@ fn check_flood_of_talk(edit players: List<Player>) {
 }
 
 // The line has 100 MB, which is far more than a connection's memory could hold.
-fn check_huge_line(edit players: List<Player>) {
+fn check_huge_line(edit players: List<Player>, table_number: Int) {
   letters = List.filled(1_000_000, u8('x'))
   for _ in 0..100 { players[0].socket.add(letters) }
-  players[1].say("say well?")
+  players[1].send("say well?")
   _ = players[0].wait_for(" says: well?\n")
 
-  players[0].say(" quit\nsay done")
-  if players[0].wait_for("giant") != "Sorry, that line is too long. Try a shorter one.\n" {
+  // The typist's own remark marks the end of the answer to the huge line.
+  players[0].send(" quit\nsay done")
+  answer = players[0].wait_for("{name_for(table_number, 0)} says: done\n")
+  if answer != "Sorry, that line is too long. Try a shorter one.\n" {
     panic("a huge line wasn't just refused")
   }
 
@@ -142,18 +150,18 @@ fn main() {
 
   var tables = List.filled_by(table_count, _ => List<Player>())
   for _ in 0..seats - 1 { add_player_to_each(edit tables, port) }
-  tables[0][0].say("tables")
+  tables[0][0].send("tables")
   _ = tables[0][0].wait_for("and 10 more\n")
   add_player_to_each(edit tables, port)
 
   tasks.each(edit tables, (_, players) => {
-    players[0].say("start")
+    players[0].send("start")
     for round in 0..rounds { play_round(edit players, round) }
     for edit player in players { _ = player.wait_for("The game is over") }
   })
 
   check_nonstop_hints(port)
   check_flood_of_talk(edit tables[0])
-  check_huge_line(edit tables[1])
+  check_huge_line(edit tables[1], table_number: 1)
   if exec.stop(server, :term, 10s) is not :exited(0) { panic("the server didn't stop cleanly") }
 }
