@@ -1,67 +1,27 @@
 // The state that all connections share: who is here, and the tables where they play. A change runs
 // on a draft, so if it fails or panics, the hall stays as it was and nobody is told anything.
 import random { Rng }
-import rate_limit { Bucket, BucketLimit }
 import shared_state { SharedState, Table, Tx, Visitor }
 import tasks
-import ./airtime { Airtime }
 import ./bot { Level }
 import ./command { Command }
 import ./flight { Die, Throw }
 import ./game { Game, IllegalMove, Move, max_giants, min_giants }
 import ./help
 import ./outboxes { Outboxes }
+import ./party { Party }
+import ./refusal { Refusal }
 import ./report
 
 const max_tables_listed = 50
 
-// A game waits for each person in it, so only new arrivals can keep a table's news coming. This
-// keeps that news too slow to fill a reader's outbox, as Airtime does for talk.
-const arrival_limit = BucketLimit { n: 1, per: 1s, burst: 20 }
-
 pub shared port SharedHall = SharedState<Hall>
-
-// A person, or a computer giant if it has a level. A computer giant has no outbox, and is known
-// only at its own table. A player keeps their seat, and its allowance of talk, until they leave.
-data Player { name: Text, seat: Int, level: Level? = none }
-
-fn Player.is_person(self) -> Bool { @level is none }
-
-// The players at one table, in the order that they sat down. While they have a game, they are its
-// giants, along with any who made their last throw and then left.
-type Party {
-  players: List<Player>,
-  game: Game? = none,
-  turn_deadline: MonotonicTime? = none,
-  arrivals: Bucket,
-  airtime: Airtime,
-}
-  // Every table has a person at it.
-  claim any player in @players { player.level is none }
-
-  // No two players share a seat, so nobody talks on another's allowance.
-  claim every seat: Int { @players.count(player => player.seat == seat) <= 1 }
 
 pub type Hall {
   pub outboxes: Outboxes = Outboxes(),
   parties: Table<Text, Party> = Table(),  // by the table's name
   table_of: Table<Text, Text> = Table(),  // the name of each seated person's table
   seeds: Rng,                             // gives each game its own dice
-}
-
-pub table Refusal  | reason: Str {
-  already_seated   | "you're already at a table. Try: leave"
-  not_seated       | "you aren't at a table. Try: join"
-  table_is_full    | "that table is full. Try: join TABLE, with another name"
-  table_is_playing | "that table has begun its game. Try: join TABLE, with another name"
-  table_is_busy    | "too many have just come and gone at that table. Try again in a second."
-  too_much_talk    | "that's more talk than your table can follow. Try again in a few seconds."
-  game_in_progress | "the game has already begun."
-  seats_are_fixed  | "computer giants come and go between games. Try again after this one."
-  no_seat_for_bot  | "your table is full. Try: start"
-  no_such_bot      | "you can only dismiss a computer giant at your table, as in: dismiss easy-1"
-  too_few_players  | "a game needs at least two giants."
-  no_game          | "the game hasn't begun. Try: start"
 }
 
 spec fn Hall.waits_only_for_people(self) -> Bool {
@@ -81,7 +41,7 @@ spec fn Hall.differs_only_in_talk(self, before: Hall) -> Bool {
   identical(self, Hall { ..before, outboxes: @outboxes, parties: @parties })
     and every table_name: Text {
       match (@parties.get(table_name), before.parties.get(table_name)) {
-        (some(now), some(was)) => identical(now, Party { ..was, airtime: now.airtime })
+        (some(now), some(was)) => now.differs_only_in_talk(was)
         (none, none) => true
         else => false
       }
@@ -139,81 +99,6 @@ pub fn Hall.obey(edit self, edit tx: Tx, name: Str, order: Command) {
     :help => @outboxes.tell(edit tx, name, help.commands)
     :quit => @outboxes.say_goodbye(edit tx, name)
   }
-}
-
-fn Party.new(founder: Str) -> Party {
-  now = Clock.monotonic()
-  arrivals = Bucket.full(arrival_limit, now)
-  var party = Party {
-    players: [Player { name: founder, seat: 0 }],
-    arrivals,
-    airtime: Airtime(now),
-  }
-
-  party.count_arrival()
-  party
-}
-
-// Gives the player the lowest seat that's free.
-fn Party.add_player(edit self, name: Str, level: Level? = none) {
-  claim identical(self, Party { ..old self, players: @players })
-
-  var seat = 0
-  while @players.any(player => player.seat == seat) { seat += 1 }
-  @players.push(Player { name, seat, level })
-}
-
-fn Party.count_arrival(edit self) {
-  if @arrivals.try_take(arrival_limit, Clock.monotonic()) is :wait(_) { fail Refusal.table_is_busy }
-}
-
-fn Party.count_talk(edit self, speaker: Str, line: Str) {
-  if @people().size == 1 { return }  // There's nobody else to fall behind.
-  seat = @player(speaker)?.seat else panic("a speaker has no seat")
-  if not @airtime.spend(seat, line.size + "\n".size, Clock.monotonic()) {
-    fail Refusal.too_much_talk
-  }
-}
-
-fn Party.names(self) -> List<Text> { @players.map(player => player.name) }
-
-fn Party.people(self) -> List<Text> {
-  @players.filter(player => player.is_person()).map(player => player.name)
-}
-
-fn Party.player(self, name: Str) -> read Player? {
-  @players.first_where(player => player.name == name)
-}
-
-fn Party.name_for_bot(self, level: Level) -> Text {
-  var number = 1
-  while @names().has("{level.name}-{number}") { number += 1 }
-  "{level.name}-{number}"
-}
-
-spec fn Party.waits_for_bot(self) -> Bool {
-  @game is some(current)
-    and current.mover() is some(mover)
-    and not any player in @players { player.name == mover.name and player.level is none }
-}
-
-// The name and level of the mover, if that's a computer giant.
-fn Party.bot_to_move(self) -> (Text, Level)? {
-  mover = try @game?.mover()
-  player = @player(mover.name) else panic("a giant has no seat")
-  (player.name, try player.level)
-}
-
-fn Party.refusal_to_join(self) -> Refusal? {
-  if @game is not none { return :table_is_playing }
-  if @players.size < max_giants { return none }
-  if @players.all(player => player.is_person()) { :table_is_full } else { none }
-}
-
-// People come first, so at a full table the computer giant that sat down last makes way for one.
-fn Party.bot_to_displace(self) -> Text? {
-  if @players.size < max_giants { return none }
-  @players.last_where(player => not player.is_person())?.name
 }
 
 fn Hall.list_tables(self) -> Text {
@@ -316,13 +201,8 @@ fn Hall.remove_player(edit self, edit tx: Tx, table_name: Str, name: Str) {
 
   @tell_table(edit tx, table_name, "{name} leaves the table.")
   edit party = @parties.at_to_edit(table_name)
-  stayers = party.players.filter(player => player.name != name)
-  if not stayers.any(player => player.is_person()) { return @parties.remove(table_name) }
-
-  party.players = stayers
-  edit current = party.game else return
-  current.withdraw(name)
-  @play_on(edit tx, table_name)
+  if not party.remove_player(name) { return @parties.remove(table_name) }
+  if party.game is not none { @play_on(edit tx, table_name) }
 }
 
 fn Hall.table_name(self, player: Str) -> Text { @table_of.get(player) else fail Refusal.not_seated }
@@ -425,20 +305,8 @@ fn Hall.announce_turn(edit self, edit tx: Tx, table_name: Str) {
     @outboxes.tell(edit tx, person, report.next_turn(current, person))
   }
 
-  if current.phase is :over {
-    party.game = none
-    party.turn_deadline = none
-  } else {
-    party.turn_deadline = Clock.monotonic() + party.turn_limit()
-  }
+  party.begin_turn()
 }
-
-// The only person at a table keeps nobody waiting.
-fn Party.turn_limit(self) -> Duration {
-  if @people().size == 1 { 24h } else { 10m }
-}
-
-fn Party.is_overdue(self, now: MonotonicTime) -> Bool { @turn_deadline is some(due) and due <= now }
 
 fn Hall.overdue_tables(self, now: MonotonicTime) -> List<Text> {
   @parties.keys_where((_, party) => party.is_overdue(now))

@@ -7,6 +7,7 @@ import ./command
 import ./game { IllegalMove }
 import ./hall { SharedHall }
 import ./outboxes
+import ./refusal { Refusal }
 
 const max_line_size = 256
 
@@ -109,7 +110,7 @@ fn obey(name: Str, line: Str) {
   order = command.parse(line) catch e { return refuse(name, e.advice) }
   shared_state.change(SharedHall, (state, tx) => state.obey(edit tx, name, order)) catch e {
     match e {
-      hall.Refusal(refusal) => refuse(name, refusal.reason)
+      Refusal(refusal) => refuse(name, refusal.reason)
       IllegalMove(move) => refuse(name, move.reason)
     }
   }
