@@ -74,7 +74,7 @@ pub fn Hall.enter(edit self, edit tx: Tx, name: Str) -> Bool {
 pub fn Hall.exit(edit self, edit tx: Tx, name: Str) {
   claim if succeeds and (old self).waits_only_for_people() { @waits_only_for_people() }
 
-  if @table_of.has(name) { @unseat(edit tx, name) }
+  if @table_of.get(name) is some(table_name) { @unseat(edit tx, copy table_name, name) }
   @outboxes.close(name)
 }
 
@@ -137,9 +137,10 @@ fn Hall.join(edit self, edit tx: Tx, name: Str, table_name: Str) {
   claim if succeeds and (old self).waits_only_for_people() { @waits_only_for_people() }
 
   if @table_of.has(name) { fail Refusal.already_seated }
-  if edit @parties.get_to_edit(table_name) is some(party) {
+  if @parties.get(table_name) is some(party) {
     if party.refusal_to_join() is some(refusal) { fail refusal }
-    party.count_arrival()
+
+    // If the table is then too busy for the newcomer, this is undone with the rest of the draft.
     if party.bot_to_displace() is some(displaced) { @remove_player(edit tx, table_name, displaced) }
     @parties.at_to_edit(table_name).add_player(name)
     prove @parties.get(table_name)?.game is none  // This keeps the proof quick.
@@ -157,7 +158,6 @@ fn Hall.seat_bot(edit self, edit tx: Tx, name: Str, level: Level) {
   edit party = @parties.at_to_edit(table_name)
   if party.game is not none { fail Refusal.seats_are_fixed }
   if party.players.size >= max_giants { fail Refusal.no_seat_for_bot }
-  party.count_arrival()
 
   bot_name = party.name_for_bot(level)
   party.add_player(bot_name, level)
@@ -182,13 +182,9 @@ fn Hall.announce_arrival(edit self, edit tx: Tx, table_name: Str, name: Str) {
   @tell_table(edit tx, table_name, "{name} sits down. {@describe_table(table_name)} {advice}")
 }
 
-fn Hall.leave(edit self, edit tx: Tx, name: Str) {
-  if not @table_of.has(name) { fail Refusal.not_seated }
-  @unseat(edit tx, name)
-}
+fn Hall.leave(edit self, edit tx: Tx, name: Str) { @unseat(edit tx, @table_name(name), name) }
 
-fn Hall.unseat(edit self, edit tx: Tx, name: Str) {
-  table_name = copy @table_of.at(name)
+fn Hall.unseat(edit self, edit tx: Tx, table_name: Str, name: Str) {
   @table_of.remove(name)
   @remove_player(edit tx, table_name, name)
 }
@@ -322,7 +318,7 @@ fn Hall.unseat_sleeper(edit self, edit tx: Tx, table_name: Str) {
   mover = party.game?.mover() else panic("only a turn has a deadline")
   sleeper = copy mover.name
   @tell_table(edit tx, table_name, "{sleeper} has fallen asleep.")
-  @unseat(edit tx, sleeper)
+  @unseat(edit tx, table_name, sleeper)
 }
 
 // Computer giants may move after each sleeper, so other players get to act between tables.

@@ -33,15 +33,9 @@ pub type Party {
 
 pub fn Party.new(founder: Str) -> Party {
   now = Clock.monotonic()
-  arrivals = Bucket.full(arrival_limit, now)
-  var party = Party {
-    players: [Player { name: founder, seat: 0 }],
-    arrivals,
-    airtime: Airtime(now),
-  }
-
-  party.count_arrival()
-  party
+  var arrivals = Bucket.full(arrival_limit, now)
+  player = arrive(founder, none, [], edit arrivals)
+  Party { players: [player], arrivals, airtime: Airtime(now) }
 }
 
 pub fn Party.names(self) -> List<Text> { @players.map(player => player.name) }
@@ -54,17 +48,19 @@ pub fn Party.player(self, name: Str) -> read Player? {
   @players.first_where(player => player.name == name)
 }
 
-// Gives the player the lowest seat that's free.
 pub fn Party.add_player(edit self, name: Str, level: Level? = none) {
-  claim identical(self, Party { ..old self, players: @players })
+  claim identical(self, Party { ..old self, players: @players, arrivals: @arrivals })
 
-  var seat = 0
-  while @players.any(player => player.seat == seat) { seat += 1 }
-  @players.push(Player { name, seat, level })
+  @players.push(arrive(name, level, @players, edit @arrivals))
 }
 
-pub fn Party.count_arrival(edit self) {
-  if @arrivals.try_take(arrival_limit, Clock.monotonic()) is :wait(_) { fail Refusal.table_is_busy }
+// Everyone who sits down comes through here, to be counted and given the lowest seat that's free.
+fn arrive(name: Str, level: Level?, seated: [Player], edit arrivals: Bucket) -> Player {
+  if arrivals.try_take(arrival_limit, Clock.monotonic()) is :wait(_) { fail Refusal.table_is_busy }
+
+  var seat = 0
+  while seated.any(player => player.seat == seat) { seat += 1 }
+  Player { name, seat, level }
 }
 
 pub fn Party.name_for_bot(self, level: Level) -> Text {
