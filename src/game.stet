@@ -113,8 +113,8 @@ fn roll_dice(giant_count: Size, edit rng: Rng) -> List<Die> {
 pub fn Game.new(names: [Text], seed: u64) -> Game {
   require min_giants <= names.size <= max_giants
   claim 2 <= result.giants.size <= 5 and result.giants.size == names.size
-  claim every seat, giant in result.giants {
-    giant.name == names[seat] and giant.shore == shores_for(names.size)[seat] and giant.score == 0
+  claim every place, giant in result.giants {
+    giant.name == names[place] and giant.shore == shores_for(names.size)[place] and giant.score == 0
   }
 
   claim result.round == 1 and result.is_at_start_of_round() and result.is_in_order()
@@ -125,22 +125,23 @@ pub fn Game.new(names: [Text], seed: u64) -> Game {
 
   var rng = random.new(seed)
   shores = shores_for(names.size)
-  giants = List.filled_by(names.size, seat => Giant { name: names[seat], shore: shores[seat] })
+  giants = List.filled_by(names.size, place => Giant { name: names[place], shore: shores[place] })
   sea = Sea(edit rng)
   roll = roll_dice(names.size, edit rng)
   Game { sea, giants, roll, last_round: rounds_for(names.size), rng }
 }
 
-fn Game.seat_to_move(self) -> Size? {
+// The mover's place in this round's order of play, which is their index in `giants`.
+fn Game.place_to_move(self) -> Size? {
   claim if @is_in_order() { (result is none) == (@phase is :over) }
 
   // It's the first giant with the fewest dice in a draft, and then the first who has yet to throw.
-  claim if result is some(seat) {
-    held = @giants[seat].hand.size
+  claim if result is some(place) {
+    held = @giants[place].hand.size
     match @phase {
       :drafting => @giants.all(giant => giant.hand.size >= held)
-        and @giants[..seat].all(giant => giant.hand.size > held)
-      :throwing => held > 0 and @giants[..seat].all(giant => giant.hand.size == 0)
+        and @giants[..place].all(giant => giant.hand.size > held)
+      :throwing => held > 0 and @giants[..place].all(giant => giant.hand.size == 0)
       :over => false
     }
   }
@@ -154,16 +155,16 @@ fn Game.seat_to_move(self) -> Size? {
 
 // The giant whose turn it is, or none once the game is over.
 pub fn Game.mover(self) -> read Giant? {
-  claim if @seat_to_move() is some(seat) { result == @giants[seat] } else { result is none }
+  claim if @place_to_move() is some(place) { result == @giants[place] } else { result is none }
 
-  @giants[try @seat_to_move()]
+  @giants[try @place_to_move()]
 }
 
 // Fails unless it's this giant's turn.
-fn Game.seat_for_move(self, name: Str) -> Size {
-  seat = @seat_to_move() else fail IllegalMove.not_your_turn
-  if @giants[seat].name != name { fail IllegalMove.not_your_turn }
-  seat
+fn Game.place_for_move(self, name: Str) -> Size {
+  place = @place_to_move() else fail IllegalMove.not_your_turn
+  if @giants[place].name != name { fail IllegalMove.not_your_turn }
+  place
 }
 
 pub fn Game.draft(edit self, name: Str, die: Die) {
@@ -175,11 +176,11 @@ pub fn Game.draft(edit self, name: Str, die: Die) {
   claim if succeeds { is_permutation(@roll + [die], old @roll) }
   claim @giants.size == old @giants.size
   claim if succeeds {
-    every seat, giant in old @giants {
-      after = @giants[seat]
+    every place, giant in old @giants {
+      after = @giants[place]
       after == Giant { ..giant, hand: after.hand }
         and after.hand
-          == if (old self).seat_to_move() == seat { giant.hand + [die] } else { giant.hand }
+          == if (old self).place_to_move() == place { giant.hand + [die] } else { giant.hand }
     }
   }
 
@@ -191,23 +192,23 @@ pub fn Game.draft(edit self, name: Str, die: Die) {
   }
 
   // The turn passes to the next giant, and from the last back to the first.
-  claim if succeeds and (old self).is_in_order() and (old self).seat_to_move() is some(seat) {
-    @seat_to_move() == if seat + 1 < @giants.size { seat + 1 } else { 0 }
+  claim if succeeds and (old self).is_in_order() and (old self).place_to_move() is some(place) {
+    @place_to_move() == if place + 1 < @giants.size { place + 1 } else { 0 }
   }
 
-  seat = @seat_for_move(name)
+  place = @place_for_move(name)
   if @phase is not :drafting { fail IllegalMove.draft_is_over }
   at = @roll.find(die) else fail IllegalMove.not_in_roll
 
   // Those before the mover have had one more pick than the rest.
   prove if @is_in_order() {
     every other, giant in @giants {
-      giant.hand.size == @giants[seat].hand.size + Int(other < seat)
+      giant.hand.size == @giants[place].hand.size + Int(other < place)
     }
   }
 
-  if @leader is none { @leader = @giants[seat].shore }
-  @giants[seat].hand.push(@roll.remove(at))
+  if @leader is none { @leader = @giants[place].shore }
+  @giants[place].hand.push(@roll.remove(at))
   @advance()
 }
 
@@ -253,8 +254,8 @@ pub fn Game.throw_stone(edit self, name: Str, throw: Throw) -> Outcome {
   // The thrower spends their dice and gains the throw's points, and no other giant changes.
   claim @giants.size == old @giants.size
   claim if succeeds {
-    every seat, before in old @giants {
-      if (old self).seat_to_move() == seat {
+    every place, before in old @giants {
+      if (old self).place_to_move() == place {
         any after in @giants {
           after == Giant { ..before, hand: [], score: after.score }
             and after.score == before.score + result.points()
@@ -273,9 +274,9 @@ pub fn Game.throw_stone(edit self, name: Str, throw: Throw) -> Outcome {
   }
 
   // The turn passes to the next giant, and the last one's throw ends the round.
-  claim if succeeds and (old self).is_in_order() and (old self).seat_to_move() is some(seat) {
-    if seat + 1 < @giants.size {
-      @phase is :throwing and @seat_to_move() == seat + 1
+  claim if succeeds and (old self).is_in_order() and (old self).place_to_move() is some(place) {
+    if place + 1 < @giants.size {
+      @phase is :throwing and @place_to_move() == place + 1
     } else if old @round < @last_round {
       @round == old @round + 1
     } else {
@@ -283,13 +284,13 @@ pub fn Game.throw_stone(edit self, name: Str, throw: Throw) -> Outcome {
     }
   }
 
-  seat = @seat_for_move(name)
+  place = @place_for_move(name)
   if @phase is not :throwing { fail IllegalMove.still_drafting }
-  if @giants[seat].hand.sorted() != throw.dice().sorted() { fail IllegalMove.not_your_dice }
+  if @giants[place].hand.sorted() != throw.dice().sorted() { fail IllegalMove.not_your_dice }
 
   thrown = @preview(name, throw)
-  @giants[seat].hand.clear()
-  @giants[seat].score += thrown.points()
+  @giants[place].hand.clear()
+  @giants[place].score += thrown.points()
   if thrown.resting_place() is some(cell) { @sea.stones.push(cell) }
   @sea.drift_buoys(thrown.rung_buoys(), edit @rng)
   @advance()

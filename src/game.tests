@@ -170,7 +170,7 @@ test "a game reaches its end, whoever leaves and whenever" (seed: u64) {
 
 test "those who stay keep their shores, dice and scores, at any point in a round" {
   var game = Game(everyone[..3], 1), rng = random.new(1)
-  for seat in 0..3 { game.giants[seat].score = 10 + seat }
+  for place in 0..3 { game.giants[place].score = 10 + place }
   for _ in 0..each(0..12) { game.make_any_move(edit rng) }
 
   var stayers = copy game.giants

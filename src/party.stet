@@ -11,7 +11,8 @@ import ./refusal { Refusal }
 const arrival_limit = BucketLimit { n: 1, per: 1s, burst: 20 }
 
 // A person, or a computer giant if it has a level. A computer giant has no outbox, and is known
-// only at its own table. A player keeps their seat, and its allowance of talk, until they leave.
+// only at its own table. A player keeps their seat, and its allowance of talk, until they leave. A
+// seat's number has no bearing on a game's shores or its order of play.
 pub data Player { name: Text, seat: Int, level: Level? = none }
 
 fn Player.is_person(self) -> Bool { @level is none }

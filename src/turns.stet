@@ -24,16 +24,16 @@ spec fn Game.has_dice_in_order(self) -> Bool {
 
 // An earlier giant has as many dice as a later one, or one more.
 spec fn are_drafting_in_turn(giants: [Giant]) -> Bool {
-  every seat, giant in giants {
+  every place, giant in giants {
     giant.hand.size <= 3
-      and every earlier in 0..seat { 0 <= giants[earlier].hand.size - giant.hand.size <= 1 }
+      and every earlier in 0..place { 0 <= giants[earlier].hand.size - giant.hand.size <= 1 }
   }
 }
 
 // A giant has all three dice, unless they and everyone before them have thrown.
 spec fn are_throwing_in_turn(giants: [Giant]) -> Bool {
-  every seat, giant in giants {
-    giant.hand.size == 3 or every earlier in 0..=seat { giants[earlier].hand.size == 0 }
+  every place, giant in giants {
+    giant.hand.size == 3 or every earlier in 0..=place { giants[earlier].hand.size == 0 }
   }
 }
 
@@ -67,8 +67,8 @@ pub proof fn is_never_stuck(game: Game) {
 spec fn Game.follows_order_of(self, before: Game, stayers: [Giant]) -> Bool {
   is_new_round = @round != before.round
   shift = if is_new_round and stayers.first()?.shore == before.leader { 1 } else { 0 }
-  @giants.size == stayers.size and every seat, giant in @giants {
-    giant.shore == stayers[if seat + shift < stayers.size { seat + shift } else { 0 }].shore
+  @giants.size == stayers.size and every place, giant in @giants {
+    giant.shore == stayers[if place + shift < stayers.size { place + shift } else { 0 }].shore
   }
 }
 
