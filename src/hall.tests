@@ -3,32 +3,102 @@ import ./game { simple_move }
 const guests: List<Text> = ["ann", "bob", "cy", "di", "ed", "flo", "gus", "hal"]
 const table_names: List<Text> = ["cove", "fjord"]
 
-// The move that the mover at this player's table could make. It may not be this player's turn.
-fn Hall.next_move(self, name: Str) -> Command { :move(simple_move(@game_at(@table_name(name)))) }
+// A hall that these people have entered. They sit down in order, if they're given a table.
+fn hall_with(people: [Text], seed: u64, table_name: Str? = none) -> Hall {
+  var hall = Hall { seeds: random.new(seed) }, tx = Tx.for_test()
+  for name in people {
+    expect hall.enter(edit tx, name)
+    if table_name is some(chosen) { hall.obey(edit tx, name, :join(chosen)) }
+  }
 
-fn Hall.act_at_random(edit self, edit tx: Tx, name: Str, edit rng: Rng) {
-  match rng.below(50) {
-    0 => @obey(edit tx, name, :leave)
-    1 => {
-      @exit(edit tx, name)
-      expect @enter(edit tx, name)
-    }
-    2..=3 => @obey(edit tx, name, :start)
-    4..=5 => @obey(edit tx, name, :look)
-    6..=7 => @obey(edit tx, name, :preview(Throw { strength: 4, angle: 1, spin: 2, spot: 3 }))
-    8..=19 => @obey(edit tx, name, :join(table_names[rng.below(2)]))
-    else => @obey(edit tx, name, @next_move(name))
+  hall
+}
+
+// Returns false if the command is refused, and then undoes it, as the server does by dropping its
+// draft. A test calls `obey` itself where it knows what the answer has to be.
+fn Hall.attempt(edit self, edit tx: Tx, name: Str, order: Command) -> Bool {
+  before = copy self
+  @obey(edit tx, name, order) catch _ {
+    self = before
+    return false
+  }
+
+  true
+}
+
+// Says a remark this many times, or until it's refused. A refused remark spends nothing and tells
+// nobody, so there's nothing to undo, and `attempt` would only slow a flood down with its copies.
+fn Hall.flood(edit self, edit tx: Tx, name: Str, remark: Str, times: Int) {
+  for _ in 0..times {
+    @obey(edit tx, name, :say(remark)) catch _ { return }
   }
 }
 
-fn random_bot_command(edit rng: Rng) -> Command {
-  level = Level.all[rng.below(2)]
-  match rng.below(8) {
-    0 => :hint
-    1 => :dismiss(guests[rng.below(guests.size)])
-    2..=3 => :dismiss("{level.name}-{rng.between(1, 2)}")
-    else => :bot(level)
+// The move that the mover at this player's table could make. It may not be this player's turn.
+fn Hall.next_move(self, name: Str) -> Command { :move(simple_move(@game_at(@table_name(name)))) }
+
+// How a random guest behaves.
+type Habit =
+  | plays      // mostly moves, so that games get somewhere
+  | pesters    // mostly comes, goes and starts, which makes the most news at fjord
+  | uses_bots  // seats and dismisses computer giants, and asks for hints
+
+// What a random guest may do, and its weight in each habit.
+table Action     | plays: Int | pesters: Int | uses_bots: Int {
+  join_cove      | 6          | 6            | 0
+  join_fjord     | 6          | 56           | 0
+  leave          | 1          | 51           | 0
+  reconnect      | 1          | 51           | 0
+  start          | 2          | 52           | 0
+  look           | 2          | 2            | 0
+  preview        | 2          | 2            | 0
+  move           | 30         | 30           | 0
+  hint           | 0          | 0            | 1
+  seat_bot       | 0          | 0            | 4
+  dismiss_bot    | 0          | 0            | 2
+  dismiss_person | 0          | 0            | 1
+}
+
+fn Habit.weight(self, action: Action) -> Int {
+  match self {
+    :plays => action.plays
+    :pesters => action.pesters
+    :uses_bots => action.uses_bots
   }
+}
+
+fn Habit.draw(self, edit rng: Rng) -> Action {
+  var ticket = rng.below(Action.all.sum(action => @weight(action)))
+  for action in Action.all {
+    ticket -= @weight(action)
+    if ticket < 0 { return action }
+  }
+
+  panic("a ticket is less than the sum of the weights")
+}
+
+fn Hall.act_at_random(edit self, edit tx: Tx, name: Str, habit: Habit, edit rng: Rng) {
+  level = Level.all[rng.below(2)]
+  order: Command = match habit.draw(edit rng) {
+    :join_cove => :join("cove")
+    :join_fjord => :join("fjord")
+    :leave => :leave
+    :reconnect => {
+      @exit(edit tx, name)
+      expect @enter(edit tx, name)
+      return
+    }
+    :start => :start
+    :look => :look
+    :preview => :preview(Throw { strength: 4, angle: 1, spin: 2, spot: 3 })
+    :move => @next_move(name) catch _ { return }  // They have no game.
+    :hint => :hint
+    :seat_bot => :bot(level)
+    :dismiss_bot => :dismiss("{level.name}-{rng.between(1, 2)}")
+    :dismiss_person => :dismiss(guests[rng.below(guests.size)])
+  }
+
+  _ = @attempt(edit tx, name, order)
 }
 
 fn Hall.expect_seats_to_agree(self) {
@@ -65,20 +135,14 @@ fn expect_fair_deadline(before: Party, after: Party) {
 
 test "whatever players do, seats and games agree, and other tables are left alone" (seed: u64) {
   has_bots = each(false, true)
-  var hall = Hall { seeds: random.new(seed) }, tx = Tx.for_test(), rng = random.new(seed)
-  for name in guests { expect hall.enter(edit tx, name) }
+  var hall = hall_with(guests, seed), tx = Tx.for_test(), rng = random.new(seed)
   for _ in 0..200 {
     _ = tasks.sleep(1s)
     for name in guests { _ = hall.outboxes.collect(name) }
     before = copy hall
     actor = guests[rng.below(guests.size)]
-    (if has_bots and rng.below(5) == 0 {
-      hall.obey(edit tx, actor, random_bot_command(edit rng))
-    } else {
-      hall.act_at_random(edit tx, actor, edit rng)
-    }) catch _ {
-      hall = copy before  // The server drops a refused command's draft.
-    }
+    habit: Habit = if has_bots and rng.below(5) == 0 { :uses_bots } else { :plays }
+    hall.act_at_random(edit tx, actor, habit, edit rng)
 
     hall.expect_seats_to_agree()
     for table_name in table_names {
@@ -94,16 +158,12 @@ test "whatever players do, seats and games agree, and other tables are left alon
 }
 
 test "whatever has gone before, talk reaches just the speaker's table, once each" (seed: u64) {
-  var hall = Hall { seeds: random.new(seed) }, tx = Tx.for_test(), rng = random.new(seed)
-  for name in guests { expect hall.enter(edit tx, name) }
+  var hall = hall_with(guests, seed), tx = Tx.for_test(), rng = random.new(seed)
   for _ in 0..100 {
     _ = tasks.sleep(1s)
     actor = guests[rng.below(guests.size)]
-    hall.act_at_random(edit tx, actor, edit rng) catch _ {}
-    if rng.below(10) == 0 {
-      hall.obey(edit tx, actor, :bot(:easy)) catch _ {}
-    }
-
+    hall.act_at_random(edit tx, actor, :plays, edit rng)
+    if rng.below(10) == 0 { _ = hall.attempt(edit tx, actor, :bot(:easy)) }
     for name in guests { _ = hall.outboxes.collect(name) }
 
     speaker = guests[rng.below(guests.size)]
@@ -121,13 +181,12 @@ test "whatever has gone before, talk reaches just the speaker's table, once each
 }
 
 // A remark for which each listener is sent this many bytes.
-fn remark_of_size(speaker: Str, bytes: Int) -> Command {
-  :say("x".repeat(bytes - "{speaker} says: \n".size))
+fn remark_of_size(speaker: Str, bytes: Int) -> Text {
+  "x".repeat(bytes - "{speaker} says: \n".size)
 }
 
 test "whoever comes, goes or floods, only a person's own talk uses up their allowance" (seed: u64) {
-  var hall = Hall { seeds: random.new(seed) }, tx = Tx.for_test(), rng = random.new(seed)
-  for name in guests { expect hall.enter(edit tx, name) }
+  var hall = hall_with(guests, seed), tx = Tx.for_test(), rng = random.new(seed)
 
   // The least that each person has of their own. Someone who has just sat down may have none.
   var allowances = Map.of(guests, name => (name, 0))
@@ -140,28 +199,23 @@ test "whoever comes, goes or floods, only a person's own talk uses up their allo
     }
 
     actor = guests[rng.below(5)]
-    before = copy hall
     match rng.below(4) {
-      0 => hall.obey(edit tx, actor, :join("fjord"))
-      1 => hall.obey(edit tx, actor, random_bot_command(edit rng))
-      else => hall.pester(edit tx, actor, edit rng)
-    } catch _ {
-      hall = copy before  // The server drops a refused command's draft.
+      0 => _ = hall.attempt(edit tx, actor, :join("fjord"))
+      1 => hall.act_at_random(edit tx, actor, :uses_bots, edit rng)
+      else => hall.act_at_random(edit tx, actor, :pesters, edit rng)
     }
 
     // The actor floods, so that the others have only their own allowances to talk with.
     allowances[actor] = 0
     for bytes in [1000, 50] {
-      for _ in 0..21 {
-        hall.obey(edit tx, actor, remark_of_size(actor, bytes)) catch _ { break }
-      }
+      hall.flood(edit tx, actor, remark_of_size(actor, bytes), times: 21)
     }
 
     for name, allowance in allowances {
       _ = hall.outboxes.collect(name)
       if allowance > 0 {
         var trial = copy hall
-        trial.obey(edit tx, name, remark_of_size(name, allowance))
+        trial.obey(edit tx, name, :say(remark_of_size(name, allowance)))
       }
     }
   }
@@ -169,9 +223,8 @@ test "whoever comes, goes or floods, only a person's own talk uses up their allo
 
 // Seats the people at fjord, perhaps with a computer giant, and plays up to the last round.
 fn hall_in_last_round(people: [Text], has_bot: Bool, seed: u64) -> Hall {
-  var hall = Hall { seeds: random.new(seed) }, tx = Tx.for_test()
+  var hall = hall_with(people, seed), tx = Tx.for_test()
   for name in people {
-    expect hall.enter(edit tx, name)
     hall.obey(edit tx, name, :join("fjord"))
     if has_bot and name == people[0] { hall.obey(edit tx, name, :bot(:easy)) }
   }
@@ -237,23 +290,9 @@ test "whoever goes in the last round, all who made their last throw are in the f
   }
 }
 
-fn Hall.pester(edit self, edit tx: Tx, name: Str, edit rng: Rng) {
-  match rng.below(5) {
-    0 => {
-      @exit(edit tx, name)
-      expect @enter(edit tx, name)
-    }
-    1 => @obey(edit tx, name, :leave)
-    2 => @obey(edit tx, name, :join("fjord"))
-    3 => @obey(edit tx, name, :start)
-    else => @act_at_random(edit tx, name, edit rng)
-  }
-}
-
 test "whatever the others do, a player who reads 4 KB a second never falls far behind" (seed: u64) {
   has_bots = each(false, true)
-  var hall = Hall { seeds: random.new(seed) }, tx = Tx.for_test(), rng = random.new(seed)
-  for name in guests { expect hall.enter(edit tx, name) }
+  var hall = hall_with(guests, seed), tx = Tx.for_test(), rng = random.new(seed)
   hall.obey(edit tx, "ann", :join("fjord"))
 
   pest_count = rng.between(1, guests.size - 1)
@@ -261,10 +300,8 @@ test "whatever the others do, a player who reads 4 KB a second never falls far b
   for _ in 0..20 {
     for _ in 0..100 {
       pest = guests[rng.between(1, pest_count)]
-      hall.pester(edit tx, pest, edit rng) catch _ {}
-      if has_bots {
-        hall.obey(edit tx, pest, random_bot_command(edit rng)) catch _ {}
-      }
+      hall.act_at_random(edit tx, pest, :pesters, edit rng)
+      if has_bots { hall.act_at_random(edit tx, pest, :uses_bots, edit rng) }
     }
 
     unread += hall.outboxes.collect("ann").text.size
@@ -277,30 +314,18 @@ test "whatever the others do, a player who reads 4 KB a second never falls far b
 
 // Each leaver and each start has the sea drawn again, which is the most news that an arrival buys.
 fn Hall.make_most_noise(edit self, edit tx: Tx, pests: [Text], remark: Str) {
-  for pest in pests {
-    for _ in 0..100 {
-      @obey(edit tx, pest, :say(remark)) catch _ { break }
-    }
-  }
-
-  @obey(edit tx, pests[0], :start) catch _ {}
+  for pest in pests { @flood(edit tx, pest, remark, times: 100) }
+  _ = @attempt(edit tx, pests[0], :start)
   for order in [Command.leave, :join("fjord")] {
-    for pest in pests {
-      @obey(edit tx, pest, order) catch _ {}
-    }
+    for pest in pests { _ = @attempt(edit tx, pest, order) }
   }
 }
 
 test "the most talk and the most news together leave room in a slow reader's outbox" {
   pest_count = each(1..=4)
   remark = each("x".repeat(252), "\u{fffd}".repeat(252))
-  var hall = Hall { seeds: random.new(1) }, tx = Tx.for_test()
   names = List.filled_by(1 + pest_count, i => "giant{i.zero_pad(11)}")
-  for name in names {
-    expect hall.enter(edit tx, name)
-    hall.obey(edit tx, name, :join("fjord"))
-  }
-
+  var hall = hall_with(names, seed: 1, table_name: "fjord"), tx = Tx.for_test()
   _ = tasks.sleep(1m)
   var unread = 0
   for _ in 0..30 {
@@ -315,9 +340,8 @@ test "the most talk and the most news together leave room in a slow reader's out
 }
 
 test "nobody is unseated at an overdue table that moves on, or vanishes, before it's reached" {
-  var hall = Hall { seeds: random.new(1) }, tx = Tx.for_test()
-  expect hall.enter(edit tx, "ann")
-  for order in [Command.join("fjord"), :bot(:easy), :start] { hall.obey(edit tx, "ann", order) }
+  var hall = hall_with(["ann"], seed: 1, table_name: "fjord"), tx = Tx.for_test()
+  for order in [Command.bot(:easy), :start] { hall.obey(edit tx, "ann", order) }
   _ = tasks.sleep(24h)
   expect hall.overdue_tables(Clock.monotonic()) == ["fjord"]
 
