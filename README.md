@@ -1,41 +1,112 @@
 # Giants Skimming Millstones
 
-A dice-drafting game for two to five giants, played by people or the computer, and served over TCP to any line-by-line client.
+This program is a server for a dice-drafting game. Two to five giants play at a table, and each is played by a person or by the computer. People connect over TCP, with any client that sends and shows lines of text.
 
-Giants on different shores of a hexagonal sea draft three dice each from a common roll, and spend them on a millstone's strength, angle and spin. The stone skims in shrinking hops, rings bell buoys, glances off islands, and becomes an island where it sinks. Bells score, and so does the stone that completes a causeway between two shores. The highest score after the last round wins, and giants who tie for it share the win.
+The giants stand on different shores of a hexagonal sea. In each round they take turns to draft three dice each from a common roll, and then spend them on a millstone's strength, angle and spin. The stone skims in shrinking hops, rings bell buoys, glances off islands, and becomes an island where it sinks. Bells score, and so does the stone that completes a causeway, which is a chain of islands between two shores. The highest score after the last round wins, and giants who tie for it share the win.
 
 ## Running it
 
+Build the server and start it from the project's top folder. It runs until you stop it with Ctrl-C.
+
     stet build
-    tmp/main --listen 127.0.0.1:7000
+    tmp/main --listen 127.0.0.1:7000 --seed 7
 
-Add `--seed 7`, or any other number, to get the same seas and dice on each run. They're the same only for the same moves: one different throw can change the rolls that follow.
+You have to give `--listen`, which is the address that players connect to. Leave out `--seed` to get new seas and dice on each run. With it, you get the same seas and dice only for the same moves, since one different throw can change the rolls that follow.
 
-## Playing
+If an option is missing or wrong, the program gives the reason and exits with 2. If it can't listen, as when its port is in use, it exits with 1.
 
-Each player connects with a client such as `nc 127.0.0.1 7000`, types a name, and types `join`, which seats them at a table named fjord. When everyone is there, any of them types `start`. To play alone, type `bot` first.
+## Your first game
 
-| Command | What it does |
-|-|-|
-| `rules`, `help` | Explain the game, and list the commands |
-| `tables`, `join [TABLE]`, `leave` | Find a table, sit at one or make one, and get up |
-| `bot [easy\|hard]`, `dismiss NAME` | Seat a computer giant at your table, and make one leave |
-| `say TEXT` | Says something to everyone at your table |
-| `start` | Begins a game at your table |
-| `look` | Shows the sea, the scores and whose turn it is |
-| `hint` | Lists your moves on your turn, with the best one first |
-| `take DIE` | Drafts a die that shows that number |
-| `preview STRENGTH ANGLE SPIN` | Compares that throw from the five spots on your shore |
-| `preview STRENGTH ANGLE SPIN SPOT` | Plots it. You can preview any dice, even out of turn |
-| `throw STRENGTH ANGLE SPIN SPOT` | Throws it, with the three dice that you hold |
-| `quit` | Hangs up |
+Start a fresh server as above, with `--seed 7`, and connect to it from another terminal:
 
-A line may have 256 bytes. Once you've given your name, a longer one is refused when you end it, however long it is, and no part of it is obeyed or said. You keep your connection, seat and deadline, and hear your table while you type it.
+    nc 127.0.0.1 7000
 
-With `--seed 7`, the first player of the first game gets this from `preview 5 1 1 4`:
+In this game there are two giants at the table: you, as ann, and a hard computer giant. Type each line that's marked with `>`, without the mark.
 
 ```
-A preview of strength 5, angle 1 and spin 1, from spot 4:
+Giants Skimming Millstones
+What is your name?
+> ann
+Welcome, ann. Try: join, rules or help
+> join
+ann sits down. At fjord: ann. Waiting for more. To seat a computer giant: bot easy or bot hard
+> bot hard
+hard-1 sits down. At fjord: ann, hard-1. When all are here: start
+> start
+ann starts the game.
+
+Round 1 of 12
+               ^   5   4   3   2   1   ^
+A            nw  ^   .   .   .   .   ^   ne
+B          nw  .   .   .   .   .   *   .   ne
+C        nw  .   #   .   #   .   #   .   .   ne
+D      nw  .   .   .   .   .   .   .   .   .   ne
+E    nw  .   .   .   #   *   .   #   .   .   .   ne
+F  ^   ^   .   #   .   .   .   .   #   .   .   ^   ^
+G    sw  .   .   .   .   .   *   #   *   .   .   se
+H      sw  .   .   #   .   *   .   *   .   .   se
+I        sw  .   .   .   #   .   .   .   .   se
+J          sw  .   #   .   .   .   #   .   se
+K            sw  ^   .   .   .   .   ^   se
+               ^   s   s   @   s   s   ^
+* buoy  # island  #2 pile of two  ne shore  ^ headland  @ giant  1-5 your spots
+  ann (north): 0 points
+  hard-1 (south): 0 points
+The roll: 1 1 1 2 2 3 5. Your turn: take DIE
+> hint
+  take 5: 4 points with 5 3 2 4
+  take 3: 4 points with 5 3 2 4
+  take 2: 4 points with 5 3 2 4
+  take 1: 3 points with 5 1 1 4
+> take 5
+ann takes a 5.
+The roll: 1 1 1 2 2 3. Waiting for hard-1 to take a die.
+hard-1 takes a 3.
+The roll: 1 1 1 2 2. You hold 5. Your turn: take DIE
+> take 2
+ann takes a 2.
+The roll: 1 1 1 2. Waiting for hard-1 to take a die.
+hard-1 takes a 2.
+The roll: 1 1 1. You hold 5 2. Your turn: take DIE
+> take 1
+ann takes a 1.
+The roll: 1 1. Waiting for hard-1 to take a die.
+hard-1 takes a 1.
+
+Round 1 of 12
+               ^   5   4   3   2   1   ^
+A            nw  ^   .   .   .   .   ^   ne
+B          nw  .   .   .   .   .   *   .   ne
+C        nw  .   #   .   #   .   #   .   .   ne
+D      nw  .   .   .   .   .   .   .   .   .   ne
+E    nw  .   .   .   #   *   .   #   .   .   .   ne
+F  ^   ^   .   #   .   .   .   .   #   .   .   ^   ^
+G    sw  .   .   .   .   .   *   #   *   .   .   se
+H      sw  .   .   #   .   *   .   *   .   .   se
+I        sw  .   .   .   #   .   .   .   .   se
+J          sw  .   #   .   .   .   #   .   se
+K            sw  ^   .   .   .   .   ^   se
+               ^   s   s   @   s   s   ^
+* buoy  # island  #2 pile of two  ne shore  ^ headland  @ giant  1-5 your spots
+  ann (north): 0 points, holding 5 2 1
+  hard-1 (south): 0 points, holding 3 2 1
+You hold 5 2 1. Your turn: preview or throw STRENGTH ANGLE SPIN SPOT
+> hint
+  throw 5 2 1 4: 3 points
+  throw 2 5 1 2: 2 points
+  throw 2 1 5 1: 1 point
+  throw 5 1 2 4: 1 point
+  throw 1 2 5 1: 0 points
+  throw 1 5 2 2: 0 points
+> preview 5 2 1
+  spot 1: 0 points   E8 aground
+  spot 2: 0 points   E7# aground
+  spot 3: 0 points   E6 G9 aground
+  spot 4: 3 points   E5* G8* E10 aground
+  spot 5: 0 points   E4# C6# B3 C2# C3
+> throw 5 2 1 4
+
+ann throws strength 5, angle 2 and spin 1, from spot 4:
                ^   5   4   3   2   1   ^
 A            nw  ^   .   .   .   .   ^   ne
 B          nw  .   .   .   .   .   *   .   ne
@@ -56,7 +127,31 @@ K            sw  ^   .   .   .   .   ^   se
 That's 3 points.
 ```
 
-### Leaving a game
+You drafted a 5, a 2 and a 1, compared that throw from the five spots on your shore, and threw it from spot 4. The computer giant then throws at once, and the second of 12 rounds begins. Type `rules` to learn what each die does, and `quit` when you've had enough.
+
+To play with friends, have each of them connect, give a name and type `join`, which seats them at a table named fjord. When everyone is there, any of you types `start`. For friends on other machines, listen on an address that they can reach, and read the limits below first.
+
+## Playing
+
+| Command | What it does |
+|-|-|
+| `rules`, `help` | These explain the game, and list the commands. |
+| `tables` | It lists the tables that have room for you. |
+| `join [TABLE]`, `leave` | These seat you at a table, which is made if it's new, and get you up again. |
+| `bot [easy\|hard]`, `dismiss NAME` | These seat a computer giant at your table, and make one leave. |
+| `say TEXT` | It says something to everyone at your table. |
+| `start` | It begins a game at your table. |
+| `look` | It shows the sea, the scores and whose turn it is. |
+| `hint` | It lists your moves on your turn, with the best one first. |
+| `take DIE` | It drafts a die that shows that number. |
+| `preview STRENGTH ANGLE SPIN` | It compares that throw from the five spots on your shore. |
+| `preview STRENGTH ANGLE SPIN SPOT` | It plots that throw. You can preview any dice, even out of turn. |
+| `throw STRENGTH ANGLE SPIN SPOT` | It makes that throw, with the three dice that you hold. |
+| `quit` | It hangs up. |
+
+A line may have 256 bytes. Once you've given your name, a longer one is refused when you end it, however long it is, and no part of it is obeyed or said. You keep your connection, seat and deadline, and hear your table while you type it.
+
+### Time limits and leaving
 
 A turn may take ten minutes, or 24 hours while you're the only person at your table. After that you fall asleep, and lose your seat. When the last other person goes, the current turn gets a fresh 24 hours.
 
@@ -75,14 +170,7 @@ A giant who has thrown in the last round has *finished*. If you then leave, quit
 
 The *best* of some throws is the one that scores most from your shore, on the sea as it is now. Among equals, a stone that stays in the sea beats one that runs aground, and then the lowest strength wins, then the lowest angle, spin and spot. Only you see your hint, and it changes nothing, not even your deadline.
 
-In the draft, a hint has a line for each different number in the roll. That gives the best throw that uses your dice, that die, and enough others from the roll to make three, as its strength, angle, spin and spot. The most points come first, then the number with fewer dice in the roll, then the higher number. The first hint in the game above is:
-
-```
-  take 5: 4 points with 5 3 2 4
-  take 3: 4 points with 5 3 2 4
-  take 2: 4 points with 5 3 2 4
-  take 1: 3 points with 5 1 1 4
-```
+In the draft, a hint has a line for each different number in the roll. That gives the best throw that uses your dice, that die, and enough others from the roll to make three, as its strength, angle, spin and spot. The most points come first, then the number with fewer dice in the roll, then the higher number. So `take 5: 4 points with 5 3 2 4` means that a 5 could lead to a throw worth 4 points, if you also get the 3 and the 2.
 
 When it's time to throw, it has a line for each different order of your dice, from its best spot, with the best throw first, as in `throw 5 2 1 4: 3 points`.
 
@@ -106,7 +194,9 @@ A hard giant makes the move on the first line of the hint that it would get. An 
 
 ## What's proved
 
-These hold for every sea, throw and game, in calls that don't panic. The proofs stop short of the connections, so it's only tested that names are unique, that each command reaches its sender's game, and that each message is printed correctly and reaches just the people it's meant for.
+A proved rule is one that `stet prove` has shown to hold for every sea, throw and game, in calls that don't panic, which is to stop at a bug. A tested rule has only been tried on examples and on random play, by `stet test --scripts`.
+
+The proofs stop short of the connections, so it's only tested that names are unique, that each command reaches its sender's game, and that each message is printed correctly and reaches just the people it's meant for.
 
 **A throw**
 
@@ -148,14 +238,14 @@ These hold for every sea, throw and game, in calls that don't panic. The proofs 
 
 ## What else is only tested
 
-- Where the beaches are, the starting islands and buoys, and that two buoys never share a cell.
-- Everything that players type and read, including that a throw prints just what its preview did, and that the comparison of five spots agrees with the full previews.
-- That a line that's too long is only refused, whatever its size and however it arrives.
-- Names and tables, under random commands: a table's players are its game's giants, apart from those who have finished and gone, and nothing that's done at one table reaches another.
-- Seating, naming and dismissing computer giants, and that a game against one reads just like a game against a person.
-- The limit on talk, that only your own talk uses up your allowance, and that the most talk and news together don't disconnect someone who reads 4 KB a second.
-- That other tables are served during one player's nonstop hints. They wait for about one hint, which takes up to a few milliseconds.
-- Players who act at once, stall, stop reading or flood a table, and shutting down. These run on a simulated network, and test/run.stet plays 60 full tables at once on the built server.
+- The beaches and the starting islands and buoys are where they should be, and two buoys never share a cell.
+- What players type is understood, and what they read is right. A throw prints just what its preview did, the comparison of five spots agrees with the full previews, and the first game above runs as shown.
+- A line that's too long is only refused, whatever its size and however it arrives.
+- Under random commands, a table's players are its game's giants, apart from those who have finished and gone, and nothing that's done at one table reaches another.
+- Computer giants are seated, named and dismissed as described above, and a game against one reads just like a game against a person.
+- Talk is limited, only your own talk uses up your allowance, and the most talk and news together don't disconnect someone who reads 4 KB a second.
+- Other tables are served during one player's nonstop hints. They wait for about one hint, which takes up to a few milliseconds.
+- The server copes with players who act at once, stall, stop reading or flood a table, and it tells the players when it shuts down. These tests run on a simulated network, and test/run.stet plays 60 full tables at once on the built server.
 
 ## What's checked as it runs
 

@@ -41,6 +41,22 @@ test "a shutdown tells the players, and doesn't wait for them" with scenarios {
   })
 }
 
+const readme: [u8] = embed "../README.md"
+
+// That's README.md's first fenced block, in which "> " marks each line that's typed.
+test "the first game in README.md runs as shown" with scenarios {
+  shown = readme.utf8_lossy().split_text("```\n").list()[1]
+  with_server(seed: 7, () => {
+    var played = receive("ann")
+    for line in shown.lines() {
+      if line.strip_prefix("> ") is some(typed) { played.add("{line}\n{send("ann", typed)}") }
+    }
+
+    expect played.cut_text("Waiting for hard-1 to throw.").0 == shown
+    expect shown.contains("\nann throws ")
+  })
+}
+
 test "a seed gives the sea that README.md shows" with scenarios {
   with_server(seed: 7, () => {
     _ = start_game(["ann", "bob"])
